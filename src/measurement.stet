@@ -1,0 +1,70 @@
+// One comparison of two clocks on one counter, and the rule for when its reading may be used.
+// Every time is a Duration since the campaign began.
+
+pub data Interval { start: Duration, end: Duration }
+
+// A counter that's connected to a pair reads how far `to` is ahead of `from`.
+pub data Pair { from: Text, to: Text }
+
+// One counter's job in a round.
+pub data Leg { counter: Text, pair: Pair }
+
+// What a counter answers. The interval is the one that it covered, whichever it was asked for.
+pub data Sample { interval: Interval, difference_ps: Int }
+
+// What a switch answers: the pair that it connects, and when its contacts last moved.
+pub data Position { pair: Pair, moved_at: Duration }
+
+// A sample that may be used. Other modules can only get one from `admit`.
+pub type Reading {
+  pub readonly leg: Leg,
+  pub readonly interval: Interval,
+  pub readonly difference_ps: Int,
+  pub readonly settled_at: Duration,
+}
+  claim @settled_at <= @interval.start
+
+pub table Problem | message: Str {
+  switch_failed   | "the switch didn't respond"
+  wrong_pair      | "discarded: the switch was on another pair"
+  settling        | "discarded: the switch was settling"
+  counter_failed  | "the counter didn't respond"
+  no_signal       | "no signal"
+  out_of_range    | "the difference is beyond the counter's range"
+  interrupted     | "cut off by the end of the campaign"
+}
+
+pub type Outcome = usable(Reading) | lost(Problem)
+
+pub data Measurement { leg: Leg, outcome: Outcome }
+
+// Decides whether a sample may be used. Ask the switch for `position` after the sample has arrived,
+// so that it shows any move during the interval, such as a bounce or a command that came late.
+pub fn admit(leg: Leg, sample: Sample, position: Position, settle: Duration) -> Outcome {
+  claim (result is :usable(_))
+    == (position.pair == leg.pair and position.moved_at + settle <= sample.interval.start)
+  claim if result is :usable(reading) {
+    reading.leg == leg
+      and reading.interval == sample.interval
+      and reading.difference_ps == sample.difference_ps
+  }
+
+  // No instant of a reading falls in the time that the switch took to settle.
+  claim if result is :usable(reading) {
+    every instant: Duration {
+      if position.moved_at <= instant < position.moved_at + settle {
+        not (reading.interval.start <= instant <= reading.interval.end)
+      }
+    }
+  }
+
+  if position.pair != leg.pair { return :lost(:wrong_pair) }
+  settled_at = position.moved_at + settle
+  if sample.interval.start < settled_at { return :lost(:settling) }
+  :usable(Reading {
+    leg,
+    interval: sample.interval,
+    difference_ps: sample.difference_ps,
+    settled_at,
+  })
+}
