@@ -1,0 +1,63 @@
+// Judges whether the differences around a loop of clocks cancel.
+import ./measurement { Reading }
+
+pub type Tolerance = Int where it >= 0
+
+pub type Verdict =
+  | good(sum_ps: i128)
+  | bad(sum_ps: i128)
+  | incomplete           // The readings don't make a loop, so it isn't judged.
+  | different_intervals  // Clocks drift, so the sum would mean nothing, and it isn't judged.
+
+// Whether the readings form an unbroken chain from one clock to another.
+pub fn leads(readings: [Reading], from: Str, to: Str) -> Bool {
+  readings.size > 0
+    and readings[0].leg.pair.from == from
+    and readings[readings.size - 1].leg.pair.to == to
+    and every i in 1..readings.size { readings[i - 1].leg.pair.to == readings[i].leg.pair.from }
+}
+
+pub fn are_simultaneous(readings: [Reading]) -> Bool {
+  readings.all(reading => reading.interval == readings[0].interval)
+}
+
+fn use_each_counter_once(readings: [Reading]) -> Bool {
+  every i in 0..readings.size {
+    every j in 0..i { readings[j].leg.counter != readings[i].leg.counter }
+  }
+}
+
+// The sum in unbounded integers.
+pub spec fn exact_sum(readings: [Reading]) -> Int { readings.sum(reading => reading.difference_ps) }
+
+pub fn sum_ps(readings: [Reading]) -> i128 {
+  claim result == exact_sum(readings)
+  claim never panics
+
+  var sum: i128 = 0
+  for reading in readings { sum += reading.difference_ps }
+  sum
+}
+
+// Judges readings that should lead from the reference clock back to it.
+pub fn judge(readings: [Reading], reference: Str, tolerance_ps: Tolerance) -> Verdict {
+  claim (result is :good(_) | :bad(_))
+    == (leads(readings, reference, reference)
+      and use_each_counter_once(readings)
+      and every a in readings {
+        every b in readings { a.interval == b.interval }
+      })
+
+  claim if result is :good(sum) { sum == exact_sum(readings) and sum.abs() <= tolerance_ps }
+  claim if result is :bad(sum) {
+    sum == exact_sum(readings) and (sum > tolerance_ps or sum < -tolerance_ps)
+  }
+
+  if not (leads(readings, reference, reference) and use_each_counter_once(readings)) {
+    return :incomplete
+  }
+
+  if not are_simultaneous(readings) { return :different_intervals }
+  sum = sum_ps(readings)
+  if -tolerance_ps <= sum <= tolerance_ps { :good(sum) } else { :bad(sum) }
+}
