@@ -1,5 +1,6 @@
 // Values that several modules' tests build.
-import ./measurement { Interval, Leg, Pair, Position, Reading, Sample, admit }
+import ./loops { Trial }
+import ./measurement { Interval, Leg, Measurement, Pair, Position, Reading, Sample, admit }
 
 // A reading that covers one second.
 pub fn reading(
@@ -15,4 +16,10 @@ pub fn reading(
     :usable(admitted) => admitted
     :lost(_) => panic("the switch had settled")
   }
+}
+
+// A trial whose gate is the interval that `reading` covers by default.
+pub fn trial(readings: [Reading], round: Int = 1) -> Trial {
+  measurements = readings.map(each => Measurement { leg: each.leg, outcome: :usable(each) })
+  Trial { round, gate: Interval { start: 1s, end: 2s }, measurements }
 }

@@ -1,5 +1,5 @@
 // Judges whether the differences around a loop of clocks cancel.
-import ./measurement { Reading }
+import ./measurement { Interval, Measurement, Reading }
 
 pub type Tolerance = Int where it >= 0
 
@@ -60,4 +60,19 @@ pub fn judge(readings: [Reading], reference: Str, tolerance_ps: Tolerance) -> Ve
   if not are_simultaneous(readings) { return :different_intervals }
   sum = sum_ps(readings)
   if -tolerance_ps <= sum <= tolerance_ps { :good(sum) } else { :bad(sum) }
+}
+
+// One try at a loop: its measurements in order, starting from the reference clock. The gate is the
+// interval that the counters were asked to cover.
+pub data Trial { round: Int, gate: Interval, measurements: List<Measurement> }
+
+pub fn Trial.readings(self) -> List<Reading> {
+  claim every reading in result {
+    any measurement in @measurements { measurement.outcome == :usable(reading) }
+  }
+
+  @measurements.filter_map(measurement => match measurement.outcome {
+    :usable(reading) => reading
+    :lost(_) => none
+  })
 }
