@@ -1,0 +1,25 @@
+const valid = `{"reference": "REF", "clocks": ["A", "B"], "counters": ["c1", "c2"],`
+  + `"tolerance_ps": 10, "settle_ms": 200, "gate_ms": 1000, "deadline_ms": 60000}`
+
+// The complaint about the valid plan, once part of it has been replaced.
+fn complaint(part: Str, replacement: Str) -> Text {
+  _ = json.decode_strict<Plan>(valid.replace(part, replacement)) catch e { return "{e}" }
+  "accepted"
+}
+
+test "a plan is read, with its defaults" {
+  plan = json.decode_strict<Plan>(valid)
+  expect plan.clocks == ["A", "B"] and plan.settle == 200ms and plan.deadline == 1m
+  expect plan.timeout == 1s and plan.max_repeats == 5
+}
+
+test "a plan that makes no sense is refused" {
+  expect complaint(`"B"`, `"REF"`).contains("the reference can't be one of the clocks")
+  expect complaint(`"c2"`, `"c1"`) == `"counters": has a name twice`
+  expect complaint(`"c1", "c2"`, "") == `"counters": can't be empty`
+  expect complaint(`"B"`, each(`" "`, `"B\n"`))
+    == `"clocks": has a name that's blank or not printable`
+  expect complaint("200", "-1") == `"settle_ms": can't be negative`
+  expect complaint("1000", "0") == `"gate_ms": must be above 0`
+  expect complaint("10,", each("-1,", "0.5,")).starts_with(`"tolerance_ps"`)
+}
