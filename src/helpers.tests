@@ -1,6 +1,7 @@
 // Values that several modules' tests build.
 import ./loops { Trial }
 import ./measurement { Interval, Leg, Measurement, Pair, Position, Reading, Sample, admit }
+import ./plan { Plan }
 
 // A reading that covers one second.
 pub fn reading(
@@ -22,4 +23,17 @@ pub fn reading(
 pub fn trial(readings: [Reading], round: Int = 1) -> Trial {
   measurements = readings.map(each => Measurement { leg: each.leg, outcome: :usable(each) })
   Trial { round, gate: Interval { start: 1s, end: 2s }, measurements }
+}
+
+// A plan for clocks K1, K2, … on counters c1, c2, …, with time to spare.
+pub fn plan_for(clock_count: Size, counter_count: Size) -> Plan {
+  Plan {
+    reference: "REF",
+    clocks: List.filled_by(clock_count, i => "K{i + 1}"),
+    counters: List.filled_by(counter_count, i => "c{i + 1}"),
+    tolerance_ps: 10,
+    settle: 2s,
+    gate: 10s,
+    deadline: 24h,
+  }
 }

@@ -1,0 +1,52 @@
+import ./helpers { plan_for, reading, trial }
+
+// Plays a schedule to its end, with biased counters, and describes each round.
+fn rounds(plan: Plan, biased: [Str] = []) -> List<Text> {
+  var schedule = Schedule(plan), described = List<Text>()
+  loop {
+    round = schedule.next_round()
+    if round.is_empty() { return described }
+    described.push(
+      round.map(each => "{each.job.clocks.join(" ")} on {each.team.join(" ")}").join(", ")
+    )
+    for assignment in round {
+      readings = assignment.legs("REF").map(leg => {
+        reading(
+          leg.counter,
+          leg.pair.from,
+          leg.pair.to,
+          if biased.has(leg.counter) { 99 } else { 0 },
+        )
+      })
+
+      schedule.record(assignment, trial(readings, round: described.size))
+    }
+  }
+}
+
+test "a round holds as many loops as the counters allow" {
+  expect rounds(plan_for(4, 5)) == ["K1 K2 on c1 c2 c3, K3 on c4 c5", "K4 on c1 c2"]
+  expect rounds(plan_for(2, 2)) == ["K1 on c1 c2", "K2 on c1 c2"]
+}
+
+test "a bad loop is repeated whole on other counters" {
+  expect rounds(plan_for(2, 6), ["c2"]) == ["K1 K2 on c1 c2 c3", "K1 K2 on c4 c5 c6"]
+}
+
+test "with too few other counters for the whole loop, its clocks take turns on them" {
+  expect rounds(plan_for(2, 5), ["c2"]) == ["K1 K2 on c1 c2 c3", "K1 on c4 c5", "K2 on c4 c5"]
+}
+
+test "a clock tries every two counters before any two again, until its repeats run out" {
+  expect rounds(Plan { ..plan_for(1, 3), max_repeats: 3 }, ["c1", "c2"])
+    == ["K1 on c1 c2", "K1 on c3 c1", "K1 on c2 c3", "K1 on c1 c2"]
+}
+
+test "every clock has its first try before any has a second" {
+  expect rounds(Plan { ..plan_for(2, 2), max_repeats: 1 }, ["c1"])
+    == ["K1 on c1 c2", "K2 on c1 c2", "K1 on c1 c2", "K2 on c1 c2"]
+}
+
+test "a lab's only counter measures each clock once, since a repeat couldn't check it" {
+  expect rounds(plan_for(2, 1)) == ["K1 on c1", "K2 on c1"]
+}
