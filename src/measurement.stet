@@ -25,8 +25,8 @@ pub type Reading {
   claim @settled_at <= @interval.start
 
 pub table Problem | message: Str {
-  switch_failed   | "the switch didn't respond"
-  wrong_pair      | "discarded: the switch was on another pair"
+  switch_failed   | "the switch failed"
+  wrong_pair      | "discarded: the switch wasn't on this pair"
   settling        | "discarded: the switch was settling"
   counter_failed  | "the counter didn't respond"
   no_signal       | "no signal"

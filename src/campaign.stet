@@ -1,0 +1,113 @@
+// Runs the schedule on the instruments. In each round, all the switches move at once, and then all
+// the counters measure over one gate.
+import tasks
+import ./instruments { Counters, Switches, Timebase }
+import ./loops { Trial }
+import ./measurement { Interval, Leg, Measurement, Outcome, Problem, admit }
+import ./plan { Plan }
+import ./schedule { Schedule }
+
+// A gate is set at least this far ahead, so that every counter is armed before it opens.
+const arming_time = 50ms
+
+pub data Campaign { started_at: Moment, elapsed: Duration, ending: Ending, trials: List<Trial> }
+
+pub table Ending | message: Str {
+  finished       | "Finished"
+  deadline       | "Stopped for the deadline"
+  interrupted    | "Interrupted"
+}
+
+// If it's canceled, this returns what has been measured so far.
+pub fn run(plan: Plan, timebase: Timebase) -> Campaign {
+  started_at = Clock.now() - timebase.now()
+  var trials = List<Trial>()
+  is_finished =
+    tasks.limit_waits(plan.deadline - timebase.now(), () => run_rounds(plan, timebase, edit trials))
+  ending: Ending = if is_finished {
+    :finished
+  } else if tasks.is_canceled() {
+    :interrupted
+  } else {
+    :deadline
+  }
+
+  Campaign { started_at, elapsed: timebase.now(), ending, trials }
+}
+
+// Returns whether it got to the end of the schedule.
+fn run_rounds(plan: Plan, timebase: Timebase, edit trials: List<Trial>) -> Bool {
+  var schedule = Schedule(plan), round = 1
+  loop {
+    assignments = schedule.next_round()
+    if assignments.is_empty() { return true }
+    if next_gate(plan, timebase.now()).end >= plan.deadline { return false }
+
+    results = run_round(plan, timebase, round, assignments.map(each => each.legs(plan.reference)))
+    for i, trial in results { schedule.record(assignments[i], trial) }
+    trials.append(results)
+    if tasks.is_canceled() { return false }
+    round += 1
+  }
+}
+
+// The first gate that suits switches that have moved by `now`.
+fn next_gate(plan: Plan, now: Duration) -> Interval {
+  start = (now + max(plan.settle, arming_time)).round_up(1ms)
+  Interval { start, end: start + plan.gate }
+}
+
+fn run_round(plan: Plan, timebase: Timebase, round: Int, loops: [List<Leg>]) -> List<Trial> {
+  connections = tasks.map(loops, legs => tasks.map(legs, leg => connect(plan, leg)))
+  gate = next_gate(plan, timebase.now())
+  tasks.map(connections, legs => {
+    measurements = tasks.map(legs, ((leg, is_connected)) => {
+      Measurement {
+        leg,
+        outcome: if is_connected { measure(plan, leg, gate) } else { unanswered(:switch_failed) },
+      }
+    })
+
+    Trial { round, gate, measurements }
+  })
+}
+
+fn connect(plan: Plan, leg: Leg) -> (Leg, Bool) {
+  answer = tasks.limit_waits(plan.timeout, () => Switches.connect(leg.counter, leg.pair))
+  (leg, answer is :connected)
+}
+
+fn measure(plan: Plan, leg: Leg, gate: Interval) -> Outcome {
+  // A reading is this counter's own answer, and its switch had settled by then.
+  claim if result is :usable(reading) {
+    last Counters.measure(leg.counter, gate) returned :sampled(sample)
+      and last Switches.position(leg.counter) returned :at(position)
+      and reading.leg == leg
+      and reading.interval == sample.interval
+      and reading.difference_ps == sample.difference_ps
+      and position.pair == leg.pair
+      and position.moved_at + plan.settle <= reading.interval.start
+  }
+
+  // The switch is asked afterward, so that no move is missed.
+  claim before Counters.measure(_, _) { Switches.position never called }
+
+  time_limit = max(plan.settle, arming_time) + plan.gate + plan.timeout
+  sample = match tasks.limit_waits(time_limit, () => Counters.measure(leg.counter, gate)) {
+    :sampled(answer) => answer
+    :no_signal => return :lost(:no_signal)
+    :out_of_range => return :lost(:out_of_range)
+    :timed_out | :canceled | :malformed => return unanswered(:counter_failed)
+  }
+
+  match tasks.limit_waits(plan.timeout, () => Switches.position(leg.counter)) {
+    :at(position) => admit(leg, sample, position, plan.settle)
+    :disconnected => :lost(:wrong_pair)
+    :timed_out | :canceled | :malformed => unanswered(:switch_failed)
+  }
+}
+
+// An instrument isn't blamed for a call that the deadline or a signal cut off.
+fn unanswered(problem: Problem) -> Outcome {
+  :lost(if tasks.is_canceled() { :interrupted } else { problem })
+}

@@ -1,0 +1,111 @@
+import sim
+import ./bench { Bench, ClockModel, Contacts, CounterModel, Fault, Relays, StandIns }
+import ./helpers { plan_for }
+import ./measurement { Pair, Sample }
+import ./offsets { Offset, assess }
+
+// Clock Kn starts n ns ahead of the reference, and gains n ps each millisecond. So readings of
+// different intervals, or of the wrong pair, are far outside the tolerance.
+fn bench_for(plan: Plan, counters: [(Text, CounterModel)] = []) -> Bench {
+  var bench = Bench { counters: Map.of_pairs(counters) }
+  for i, clock in plan.clocks {
+    bench.clocks[clock] = ClockModel { offset_ps: 1000 * (i + 1), drift_ps_per_s: 1000 * (i + 1) }
+  }
+
+  bench
+}
+
+fn true_offset(clock: Str, interval: Interval) -> Int {
+  if clock == "REF" { return 0 }
+  n = clock.trim_prefix("K").to_int() else panic("not a clock of plan_for")
+  1000 * n + n * (interval.start + interval.end).micros() / 2000
+}
+
+fn run_on(plan: Plan, bench: Bench) -> Campaign {
+  timebase = Timebase.start()
+  with Contacts = Relays {} {
+    with Switches, Counters = StandIns { bench, timebase, settle: plan.settle } {
+      run(plan, timebase)
+    }
+  }
+}
+
+fn Campaign.offset(self, plan: Plan, clock: Str) -> Offset {
+  own = @trials.filter(trial => trial.measurements.any(each => each.leg.pair.to == clock))
+  assess(own, plan.reference, clock, plan.tolerance_ps)
+}
+
+fn Campaign.has_true_offset(self, plan: Plan, clock: Str) -> Bool {
+  @offset(plan, clock) is :cross_checked(route, _)
+    and route.offset_ps() == true_offset(clock, route.readings[0].interval)
+}
+
+test "all the counters measure at once, as soon as the switches have settled" {
+  sim.set_max_delay(0ms)
+  plan = plan_for(8, 6)
+  campaign = run_on(plan, bench_for(plan))
+  expect campaign.ending == :finished and campaign.elapsed == 24s
+  expect campaign.trials.map(trial => trial.gate.start) == [2s, 2s, 14s, 14s]
+  expect plan.clocks.all(clock => campaign.has_true_offset(plan, clock))
+}
+
+test "one faulty counter among three or more costs no clock" {
+  plan = plan_for(each(1, 2, 7), each(3..=7))
+  fault: Fault? = each(none, :silent, :late, :jammed_switch, :bouncing_switch)
+  faulty = plan.counters[each(0..plan.counters.size)]
+  campaign = run_on(plan, bench_for(plan, [(faulty, CounterModel { bias_ps: 11, fault })]))
+  expect plan.clocks.all(clock => campaign.has_true_offset(plan, clock))
+}
+
+test "a dead clock is unavailable, and the clock that shared its loop is still checked" {
+  plan = plan_for(2, 3)
+  var bench = bench_for(plan)
+  bench.clocks["K1"] = ClockModel { is_dead: true }
+  campaign = run_on(plan, bench)
+  expect campaign.offset(plan, "K1") is :unavailable(:no_usable_route)
+  expect campaign.has_true_offset(plan, "K2") and campaign.ending == :finished
+}
+
+test "a round isn't begun unless it can end before the deadline" {
+  sim.set_max_delay(0ms)
+  plan = Plan { ..plan_for(4, 3), deadline: 23s }
+  campaign = run_on(plan, bench_for(plan))
+  expect campaign.ending == :deadline and campaign.elapsed == 12s
+  expect campaign.has_true_offset(plan, "K2")
+  expect campaign.offset(plan, "K3") is :unavailable(:not_reached)
+}
+
+test "a silent counter can't hold the campaign past its deadline, or lose the other readings" {
+  sim.set_max_delay(0ms)
+  plan = Plan { ..plan_for(1, 2), deadline: 20s, timeout: 1h }
+  campaign = run_on(plan, bench_for(plan, [("c2", CounterModel { fault: :silent })]))
+  expect campaign.ending == :deadline and campaign.elapsed == 20s
+  expect campaign.trials[0].measurements[1].outcome is :lost(:interrupted)
+  expect campaign.offset(plan, "K1") is :unchecked(_)
+}
+
+test "whichever calls are lost or late, every reading that's used is true, and it ends on time" {
+  plan = Plan { ..plan_for(4, 5), deadline: 1m }
+  campaign = simulate(() => run_on(plan, bench_for(plan)))
+  for trial in campaign.trials {
+    for reading in trial.readings() {
+      (pair, interval) = (reading.leg.pair, reading.interval)
+      expect reading.difference_ps
+        == true_offset(pair.to, interval) - true_offset(pair.from, interval)
+    }
+  }
+
+  expect campaign.elapsed <= plan.deadline
+}
+
+test "a sample is lost unless the counter and its switch both vouch for it" {
+  plan = plan_for(1, 1)
+  leg = Leg { counter: "c1", pair: Pair { from: "REF", to: "K1" } }
+  gate = Interval { start: 2s, end: 12s }
+  Counters.measure.answer_next(:out_of_range)
+  expect measure(plan, leg, gate) is :lost(:out_of_range)
+
+  Counters.measure.answer_next(:sampled(Sample { interval: gate, difference_ps: 1 }))
+  Switches.position.answer_next(:disconnected)
+  expect measure(plan, leg, gate) is :lost(:wrong_pair)
+}
