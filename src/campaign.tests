@@ -37,7 +37,7 @@ fn Campaign.offset(self, plan: Plan, clock: Str) -> Offset {
 
 fn Campaign.has_true_offset(self, plan: Plan, clock: Str) -> Bool {
   @offset(plan, clock) is :cross_checked(route, _)
-    and route.offset_ps() == true_offset(clock, route.readings[0].interval)
+    and route.offset_ps() == true_offset(clock, route.interval())
 }
 
 test "all the counters measure at once, as soon as the switches have settled" {

@@ -1,4 +1,5 @@
 // Values that several modules' tests build.
+import ./campaign { Campaign }
 import ./loops { Trial }
 import ./measurement { Interval, Leg, Measurement, Pair, Position, Reading, Sample, admit }
 import ./plan { Plan }
@@ -35,5 +36,20 @@ pub fn plan_for(clock_count: Size, counter_count: Size) -> Plan {
     settle: 2s,
     gate: 10s,
     deadline: 24h,
+  }
+}
+
+// A campaign for `plan_for(4, 2)` that has each status in it.
+pub fn mixed_campaign() -> Campaign {
+  var broken = trial([reading("c1", "REF", "K2", -20)], round: 2)
+  leg = Leg { counter: "c2", pair: Pair { from: "K2", to: "REF" } }
+  broken.measurements.push(Measurement { leg, outcome: :lost(:settling) })
+  good = trial([reading("c1", "REF", "K1", 100), reading("c2", "K1", "REF", -97)])
+  bad = trial([reading("c1", "REF", "K3", 0), reading("c2", "K3", "REF", -11)], round: 3)
+  Campaign {
+    started_at: Moment.epoch(),
+    elapsed: 9s,
+    ending: :deadline,
+    trials: [good, broken, bad],
   }
 }

@@ -1,6 +1,6 @@
 // Works out a clock's offset from the reference, and how far it can be trusted.
 import ./loops { Tolerance, Trial, are_simultaneous, exact_sum, judge, leads, sum_ps }
-import ./measurement { Reading }
+import ./measurement { Interval, Reading }
 
 // A chain of readings from the reference to a clock (outward), or from the clock back (homeward).
 pub data Route { round: Int, direction: Direction, readings: List<Reading> }
@@ -26,6 +26,8 @@ pub fn Route.offset_ps(self) -> i128 {
     :homeward => -sum_ps(@readings)
   }
 }
+
+pub fn Route.interval(self) -> Interval { @readings[0].interval }
 
 pub spec fn exact_offset(route: Route) -> Int {
   if route.direction is :outward { exact_sum(route.readings) } else { -exact_sum(route.readings) }

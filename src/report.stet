@@ -1,0 +1,108 @@
+// What a campaign found, as text for a person to read.
+import unicode
+import ./campaign { Campaign }
+import ./loops { Trial, Verdict, judge }
+import ./measurement { Interval, Measurement }
+import ./offsets { Offset, Route, assess }
+import ./plan { Plan }
+
+pub data Finding { clock: Text, offset: Offset }
+
+pub fn findings(plan: Plan, trials: [Trial]) -> List<Finding> {
+  claim result.size == plan.clocks.size
+  claim every i, finding in result { finding.clock == plan.clocks[i] }
+  claim every finding in result {
+    if finding.offset is :cross_checked(one, other) {
+      offsets.confirm(one, other, plan.reference, finding.clock, plan.tolerance_ps)
+    }
+  }
+
+  var by_clock = Map<Text, List<Trial>>()
+  for trial in trials {
+    for measurement in trial.measurements {
+      clock = measurement.leg.pair.to
+      if clock != plan.reference { by_clock.get_or_insert(clock, []).push(trial) }
+    }
+  }
+
+  plan.clocks.map(clock => {
+    own = by_clock.get(clock) else []
+    Finding { clock, offset: assess(own, plan.reference, clock, plan.tolerance_ps) }
+  })
+}
+
+pub table status(offset: Offset) -> Str {
+  :cross_checked(_, _) => "cross-checked"
+  :unchecked(_)        => "unchecked"
+  :unavailable(_)      => "unavailable"
+}
+
+pub fn text(plan: Plan, campaign: Campaign, found: [Finding]) -> Text {
+  var output = "Offsets from {plan.reference}, with a tolerance of {plan.tolerance_ps} ps.\n"
+  output += "Began at {campaign.started_at}. {campaign.ending.message} after {campaign.elapsed.round_down(1ms)}.\n\n"
+
+  var rows: List<List<Text>> = [["Clock", "Status", "Offset", "Interval", "Evidence"]]
+  for finding in found { rows.push(finding_row(finding)) }
+  output += unicode.format_table(rows, [:left, :left, :right])
+
+  for trial in campaign.trials {
+    verdict = judge(trial.readings(), plan.reference, plan.tolerance_ps)
+    output += "\nRound {trial.round}: {describe_verdict(verdict)}\n"
+    lines = unicode.format_table(trial.measurements.map(measurement_row), [:left, :left, :right])
+    for line in lines.lines() { output += "  {line}\n" }
+  }
+
+  output
+}
+
+fn finding_row(finding: Finding) -> List<Text> {
+  details: List<Text> = match finding.offset {
+    :cross_checked(route, second) =>
+      route_cells(route, ", against {picoseconds(second.offset_ps())} by {counters(second)}")
+    :unchecked(route) => route_cells(route, " alone")
+    :unavailable(reason) => ["", "", reason.message]
+  }
+
+  [finding.clock, status(finding.offset)] + details
+}
+
+fn route_cells(route: Route, remark: Str) -> List<Text> {
+  [
+    picoseconds(route.offset_ps()),
+    describe_interval(route.interval()),
+    "round {route.round} by {counters(route)}{remark}",
+  ]
+}
+
+fn measurement_row(measurement: Measurement) -> List<Text> {
+  Measurement { leg, outcome } = measurement
+  pair = "{leg.pair.from} -> {leg.pair.to}"
+  match outcome {
+    :usable(reading) => [
+      leg.counter,
+      pair,
+      picoseconds(reading.difference_ps),
+      describe_interval(reading.interval),
+    ]
+    :lost(problem) => [leg.counter, pair, "", problem.message]
+  }
+}
+
+fn describe_verdict(verdict: Verdict) -> Text {
+  match verdict {
+    :good(sum) => "good loop, which sums to {picoseconds(sum)}"
+    :bad(sum) => "BAD loop, which sums to {picoseconds(sum)}"
+    :incomplete => "not judged, since the loop is incomplete"
+    :different_intervals => "not judged, since the readings cover different intervals"
+  }
+}
+
+fn describe_interval(interval: Interval) -> Text { "{interval.start} to {interval.end}" }
+
+fn counters(route: Route) -> Text {
+  route.readings.map(reading => reading.leg.counter).join(" + ")
+}
+
+fn picoseconds(count: i128) -> Text {
+  if count > 0 { "+{count} ps" } else { "{count} ps" }
+}
