@@ -76,3 +76,7 @@ pub fn Trial.readings(self) -> List<Reading> {
     :lost(_) => none
   })
 }
+
+pub fn Trial.was_interrupted(self) -> Bool {
+  @measurements.any(measurement => measurement.outcome is :lost(:interrupted))
+}

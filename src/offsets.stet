@@ -131,7 +131,7 @@ pub fn assess(trials: [Trial], reference: Str, clock: Str, tolerance_ps: Toleran
     return :unchecked(shortest)
   }
 
-  if trials.is_empty() { return :unavailable(:not_reached) }
+  if trials.all(trial => trial.was_interrupted()) { return :unavailable(:not_reached) }
   :unavailable(if disputed_counters.is_empty() { :no_usable_route } else { :routes_disagree })
 }
 
