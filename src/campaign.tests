@@ -109,3 +109,41 @@ test "a sample is lost unless the counter and its switch both vouch for it" {
   Switches.position.answer_next(:disconnected)
   expect measure(plan, leg, gate) is :lost(:wrong_pair)
 }
+
+type ClockCount = Int where 1 <= it <= 9
+type Health = sound | biased | broken(Fault)
+type Rack = List<Health> where 1 <= it.size <= 7
+
+test "with any mix of faults, two sound counters and enough repeats check every clock" (
+  clock_count: ClockCount,
+  rack: Rack,
+) {
+  // Seven counters make 21 teams of two.
+  plan = Plan { ..plan_for(clock_count, rack.size), max_repeats: 22 }
+  models = List.filled_by(
+    rack.size,
+    i => (
+      plan.counters[i],
+      match rack[i] {
+        :sound => CounterModel {}
+        :biased => CounterModel { bias_ps: 11 }
+        :broken(fault) => CounterModel { fault }
+      },
+    ),
+  )
+  campaign = run_on(plan, bench_for(plan, models))
+  expect campaign.ending == :finished
+
+  for clock in plan.clocks {
+    is_checked = campaign.offset(plan, clock) is :cross_checked(_, _)
+    if rack.count(health => health is :sound) >= 2 { expect is_checked }
+    if is_checked { expect campaign.has_true_offset(plan, clock) }
+  }
+
+  var jobs = Set<(Int, Text)>()
+  for trial in campaign.trials {
+    for measurement in trial.measurements {
+      expect jobs.add((trial.round, measurement.leg.counter))
+    }
+  }
+}

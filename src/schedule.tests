@@ -50,3 +50,13 @@ test "every clock has its first try before any has a second" {
 test "a lab's only counter measures each clock once, since a repeat couldn't check it" {
   expect rounds(plan_for(2, 1)) == ["K1 on c1", "K2 on c1"]
 }
+
+test "once a faulty counter has been found, it's left out" {
+  expect rounds(plan_for(6, 3), ["c2"])[..5]
+    == ["K1 K2 on c1 c2 c3", "K3 on c1 c2", "K4 on c3 c1", "K5 on c1 c3", "K6 on c1 c3"]
+}
+
+test "whichever of three counters is faulty, it's found within three rounds" {
+  faulty = each("c1", "c2", "c3")
+  expect not rounds(plan_for(9, 3), [faulty])[3..].any(round => round.contains(faulty))
+}
