@@ -60,7 +60,7 @@ fn next_gate(plan: Plan, now: Duration) -> Interval {
 fn run_round(plan: Plan, timebase: Timebase, round: Int, loops: [List<Leg>]) -> List<Trial> {
   connections = tasks.map(loops, legs => tasks.map(legs, leg => connect(plan, leg)))
   gate = next_gate(plan, timebase.now())
-  tasks.map(connections, legs => {
+  trials = tasks.map(connections, legs => {
     measurements = tasks.map(legs, ((leg, is_connected)) => {
       Measurement {
         leg,
@@ -70,6 +70,11 @@ fn run_round(plan: Plan, timebase: Timebase, round: Int, loops: [List<Leg>]) -> 
 
     Trial { round, gate, measurements }
   })
+
+  // A round takes its time even if every call failed at once. Otherwise a brief outage could use up
+  // every clock's repeats. The caller looks for a cancel.
+  _ = timebase.sleep_until(gate.end)
+  trials
 }
 
 fn connect(plan: Plan, leg: Leg) -> (Leg, Bool) {

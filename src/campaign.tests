@@ -147,3 +147,11 @@ test "with any mix of faults, two sound counters and enough repeats check every 
     }
   }
 }
+
+test "switches that fail at once don't use up the repeats in an instant" {
+  sim.set_max_delay(0ms)
+  plan = plan_for(1, 2)
+  jammed = CounterModel { fault: :jammed_switch }
+  campaign = run_on(plan, bench_for(plan, [("c1", jammed), ("c2", jammed)]))
+  expect campaign.trials.map(trial => trial.gate.start) == [2s, 14s, 26s, 38s, 50s, 62s]
+}
