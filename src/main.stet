@@ -1,4 +1,4 @@
-// clockcomp PLAN BENCH
+// clockcomp [--json] PLAN BENCH
 //
 // Compares the clocks that PLAN lists with its reference, on the stand-in instruments that BENCH
 // describes, and prints a report.
@@ -10,6 +10,7 @@ import system
 import ./bench { Bench, Contacts, Relays, StandIns }
 import ./campaign { Campaign }
 import ./instruments { Counters, Switches, Timebase }
+import ./json_report
 import ./plan { Plan }
 import ./report
 
@@ -21,9 +22,10 @@ const grace = 5s
 data Options {
   plan: cli.File,   // the clocks, counters, tolerance and times, as JSON
   bench: cli.File,  // how the stand-in clocks and instruments behave, as JSON
+  is_json: Bool,    // print the report as JSON
 }
 
-Options is cli.Cli { plan as "PLAN", bench as "BENCH" }
+Options is cli.Cli { plan as "PLAN", bench as "BENCH", is_json as "--json" }
 
 type BadInput { message: Text }
 
@@ -62,7 +64,12 @@ fn main() -> u8 {
     sockets.until_signal([:int, :term, :hup], grace, () => run_on_stand_ins(plan, bench))
 
   findings = report.findings(plan, measured.trials)
-  output = report.text(plan, measured, findings)
+  output = if options.is_json {
+    json_report.text(plan, measured, findings)
+  } else {
+    report.text(plan, measured, findings)
+  }
+
   io.write_stdout(output) catch e { return report_error(3, "the report was lost: {e}") }
 
   if received is some(signal) { Signals.exit_with_signal(signal) }

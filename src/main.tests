@@ -89,3 +89,10 @@ test "it exits with 3 if the report can't be written" with scenarios {
     expect process.wait_for_exit(1m) == 3
   })
 }
+
+test "--json prints the report as JSON" with scenarios {
+  with_tool(() => {
+    run = run_command("--json plan bench")
+    expect json.parse(run.stdout).at("clocks").item(1).at("offset_ps").text() == "-50"
+  })
+}

@@ -1,0 +1,113 @@
+// What a campaign found, as JSON for another program. Picoseconds are i128s, which are written in
+// quotes, so a reader that parses numbers as floats can't round them.
+import json { Json }
+import ./campaign { Campaign, Ending }
+import ./loops { Trial, judge }
+import ./measurement { Interval, Measurement, Problem }
+import ./offsets { Reason, Route }
+import ./plan { Plan }
+import ./report { Finding }
+
+data Document is Json {
+  reference: Text,
+  tolerance_ps: i128,
+  started_at: Moment,
+  ending: Ending,
+  clocks: List<ClockEntry>,
+  loops: List<LoopEntry>,
+}
+
+data ClockEntry {
+  clock: Text,
+  status: Text,
+  offset_ps: i128? = none,
+  reason: Reason? = none,
+  routes: List<RouteEntry> = [],
+}
+
+data RouteEntry { round: Int, counters: List<Text>, offset_ps: i128, interval: IntervalEntry }
+
+data LoopEntry {
+  round: Int,
+  verdict: Text,
+  sum_ps: i128? = none,
+  measurements: List<MeasurementEntry>,
+}
+
+data MeasurementEntry {
+  counter: Text,
+  from: Text,
+  to: Text,
+  difference_ps: i128? = none,
+  interval: IntervalEntry? = none,
+  problem: Problem? = none,
+}
+
+data IntervalEntry { start_us: Int, end_us: Int }
+
+pub fn text(plan: Plan, campaign: Campaign, findings: [Finding]) -> Text {
+  document = Document {
+    reference: plan.reference,
+    tolerance_ps: plan.tolerance_ps,
+    started_at: campaign.started_at,
+    ending: campaign.ending,
+    clocks: findings.map(clock_entry),
+    loops: campaign.trials.map(trial => loop_entry(plan, trial)),
+  }
+
+  json.encode(document) + "\n"
+}
+
+fn clock_entry(finding: Finding) -> ClockEntry {
+  entry = ClockEntry { clock: finding.clock, status: report.status(finding.offset) }
+  match finding.offset {
+    :cross_checked(route, second) => ClockEntry {
+      ..entry,
+      offset_ps: route.offset_ps(),
+      routes: [route_entry(route), route_entry(second)],
+    }
+    :unchecked(route) => ClockEntry {
+      ..entry,
+      offset_ps: route.offset_ps(),
+      routes: [route_entry(route)],
+    }
+    :unavailable(reason) => ClockEntry { ..entry, reason }
+  }
+}
+
+fn route_entry(route: Route) -> RouteEntry {
+  RouteEntry {
+    round: route.round,
+    counters: route.readings.map(reading => reading.leg.counter),
+    offset_ps: route.offset_ps(),
+    interval: interval_entry(route.interval()),
+  }
+}
+
+fn loop_entry(plan: Plan, trial: Trial) -> LoopEntry {
+  round = trial.round
+  measurements = trial.measurements.map(measurement_entry)
+  match judge(trial.readings(), plan.reference, plan.tolerance_ps) {
+    :good(sum_ps) => LoopEntry { round, verdict: "good", sum_ps, measurements }
+    :bad(sum_ps) => LoopEntry { round, verdict: "bad", sum_ps, measurements }
+    :incomplete => LoopEntry { round, verdict: "incomplete", measurements }
+    :different_intervals => LoopEntry { round, verdict: "different_intervals", measurements }
+  }
+}
+
+fn measurement_entry(measurement: Measurement) -> MeasurementEntry {
+  Measurement { leg, outcome } = measurement
+  entry = MeasurementEntry { counter: leg.counter, from: leg.pair.from, to: leg.pair.to }
+  match outcome {
+    :usable(reading) => MeasurementEntry {
+      ..entry,
+      difference_ps: reading.difference_ps,
+      interval: interval_entry(reading.interval),
+    }
+    :lost(problem) => MeasurementEntry { ..entry, problem }
+  }
+}
+
+fn interval_entry(interval: Interval) -> IntervalEntry {
+  IntervalEntry { start_us: interval.start.micros(), end_us: interval.end.micros() }
+}
