@@ -109,6 +109,13 @@ pub fn assess(trials: [Trial], reference: Str, clock: Str, tolerance_ps: Toleran
     joins(route, reference, clock) and are_simultaneous(route.readings)
   }
 
+  // A clock that was in a good loop is never denied its status.
+  claim every trial in trials {
+    if cross_check(trial.round, trial.readings(), reference, clock, tolerance_ps) is not none {
+      result is :cross_checked(_, _)
+    }
+  }
+
   var candidates = List<Route>(), disputed_counters = Set<Text>()
   for trial in trials {
     readings = trial.readings()
