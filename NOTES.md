@@ -6,6 +6,8 @@
 - **Must the two routes also use different counters?** The spec only says that they share no
   measurement. They're taken at the same time, so here they never share a counter either.
 - **Is the deadline a date or a length of time?** It's taken as a length of time from the start.
+  Measuring stops then, and the report is printed straight afterward.
+- **Can every switch reach every clock?** It's assumed so, and that all take as long to settle.
 
 ## Rules that must always hold
 1. A reading that was taken while its switch was settling is never used.
@@ -15,4 +17,21 @@
    the tolerance.
 5. A bad loop is repeated on other counters, so one faulty counter doesn't cost me a clock.
 6. No counter is asked to measure two pairs at once.
-7. I get a report on every clock by the deadline, whatever the instruments do.
+7. Measuring stops by the deadline and I get a report on every clock, whatever the instruments do.
+
+## Other rules
+- The tolerance is inclusive, and is the same for a loop of two readings or three.
+- A cross-checked offset is the shorter route's, and not an average.
+- An unchecked offset never comes from a counter that was in one of that clock's bad loops.
+- A reading of the wrong interval can still give an unchecked offset, for the interval it covered.
+- First tries get the counters before repeats do.
+- A loop that couldn't be judged is repeated too, each of its clocks alone against the reference.
+- A bad loop is repeated whole once, if the lab has twice as many counters as it used. Otherwise its
+  clocks are repeated alone.
+- A repeat avoids counters that are known to be faulty, and then prefers those that have failed it
+  least. With only two counters, it has to use the same ones.
+- A counter stops being suspected when it's in a good loop, or after ten rounds.
+- With one counter nothing can be cross-checked, and a clock is only repeated if it has no reading.
+- A round isn't begun unless its gate can close before the deadline, and it lasts until then even if
+  every instrument fails at once.
+- A name in the bench that isn't in the plan is refused, and so is an unknown field in either file.
