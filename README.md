@@ -11,14 +11,14 @@ stand-ins, whose faults you choose.
 In that example, counter c2 is 400 ps out and the rubidium clock is dead. The report looks like
 this, give or take the noise:
 
-    Clock     Status            Offset  Interval         Evidence
-    maser-1   cross-checked   +1196 ps  703ms to 1.003s  round 2 by c4, against +1202 ps by c5 + c6
+    Clock     Status            Offset  Interval          Evidence
+    maser-1   cross-checked   +1200 ps  1.205s to 1.505s  round 3 by c4, against +1197 ps by c5 + c6
     …
-    rubidium  unavailable                                no usable route
+    rubidium  unavailable                                 no usable route
 
-    Round 1: BAD loop, which sums to +406 ps
-      c1  UTC(LAB) -> maser-1  +1204 ps  201ms to 501ms
-      c2  maser-1 -> maser-2   -1628 ps  201ms to 501ms
+    Round 1: BAD loop, which sums to +404 ps
+      c1  UTC(LAB) -> maser-1  +1200 ps  201ms to 501ms
+      c2  maser-1 -> maser-2   -1626 ps  201ms to 501ms
       c3  maser-2 -> UTC(LAB)   +830 ps  201ms to 501ms
     …
 
