@@ -1,5 +1,5 @@
 // Judges whether the differences around a loop of clocks cancel.
-import ./measurement { Interval, Measurement, Reading }
+import ./measurement { Interval, Measurement, Outcome, Reading }
 
 pub type Tolerance = Int where it >= 0
 
@@ -18,6 +18,10 @@ pub fn leads(readings: [Reading], from: Str, to: Str) -> Bool {
 }
 
 pub fn are_simultaneous(readings: [Reading]) -> Bool {
+  claim result == every a in readings {
+    every b in readings { a.interval == b.interval }
+  }
+
   readings.all(reading => reading.interval == readings[0].interval)
 }
 
@@ -70,6 +74,14 @@ pub fn Trial.readings(self) -> List<Reading> {
   claim every reading in result {
     any measurement in @measurements { measurement.outcome == :usable(reading) }
   }
+
+  // No usable reading is dropped, repeated or moved.
+  claim every measurement in @measurements {
+    if measurement.outcome is :usable(reading) { result.has(reading) }
+  }
+
+  claim result.map(reading => Outcome.usable(reading))
+    == @measurements.map(each => each.outcome).filter(outcome => outcome is :usable(_))
 
   @measurements.filter_map(measurement => match measurement.outcome {
     :usable(reading) => reading

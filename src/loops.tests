@@ -1,4 +1,4 @@
-import ./helpers { reading }
+import ./helpers { reading, trial }
 
 fn triangle(first: Int, second: Int, third: Int) -> List<Reading> {
   [
@@ -39,4 +39,12 @@ test "a loop isn't judged if a reading is missing" {
 test "a counter can't confirm itself" {
   readings = [reading("c1", "REF", "A", 5), reading("c1", "A", "REF", -5)]
   expect judge(readings, "REF", 10) == :incomplete
+}
+
+test "a lost measurement leaves the trial's other readings, in order" {
+  lost = each(0..3)
+  var readings = triangle(1, 2, 3), broken = trial(readings)
+  broken.measurements[lost].outcome = :lost(:settling)
+  _ = readings.remove(lost)
+  expect broken.readings() == readings
 }
