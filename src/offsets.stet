@@ -56,6 +56,86 @@ pub spec fn confirm(
     }
 }
 
+// Whether the route is the start or the end of this trial's loop, and has its round.
+pub spec fn is_from(route: Route, trial: Trial) -> Bool {
+  route.round == trial.round and is_end_of(route, trial.readings())
+}
+
+pub spec fn is_end_of(route: Route, readings: [Reading]) -> Bool {
+  size = route.readings.size
+  size <= readings.size and match route.direction {
+    :outward => route.readings == readings[..size]
+    :homeward => route.readings == readings[readings.size - size..]
+  }
+}
+
+// Whether one of the trials measured this route to or from the clock, over a single interval.
+pub spec fn was_measured(route: Route, trials: [Trial], reference: Str, clock: Str) -> Bool {
+  joins(route, reference, clock)
+    and are_simultaneous(route.readings)
+    and any trial in trials { is_from(route, trial) }
+}
+
+pub spec fn was_in_bad_loop(
+  counter: Str,
+  trials: [Trial],
+  reference: Str,
+  tolerance_ps: Tolerance,
+) -> Bool {
+  any trial in trials {
+    judge(trial.readings(), reference, tolerance_ps) is :bad(_)
+      and any reading in trial.readings() { reading.leg.counter == counter }
+  }
+}
+
+pub spec fn is_disputed(
+  route: Route,
+  trials: [Trial],
+  reference: Str,
+  tolerance_ps: Tolerance,
+) -> Bool {
+  any reading in route.readings {
+    was_in_bad_loop(reading.leg.counter, trials, reference, tolerance_ps)
+  }
+}
+
+pub spec fn has_good_loop(
+  trials: [Trial],
+  reference: Str,
+  clock: Str,
+  tolerance_ps: Tolerance,
+) -> Bool {
+  any trial in trials {
+    readings = trial.readings()
+    judge(readings, reference, tolerance_ps) is :good(_)
+      and any i in 1..readings.size { readings[i].leg.pair.from == clock }
+  }
+}
+
+// What each status promises, given the trials that the clock took part in. An offset rests on their
+// readings, and a clock never gets a worse status than they allow.
+pub spec fn is_justified(
+  offset: Offset,
+  trials: [Trial],
+  reference: Str,
+  clock: Str,
+  tolerance_ps: Tolerance,
+) -> Bool {
+  match offset {
+    :cross_checked(one, other) => confirm(one, other, reference, clock, tolerance_ps)
+      and any trial in trials { is_from(one, trial) and is_from(other, trial) }
+    :unchecked(route) => not has_good_loop(trials, reference, clock, tolerance_ps)
+      and was_measured(route, trials, reference, clock)
+      and not is_disputed(route, trials, reference, tolerance_ps)
+    :unavailable(_) => not has_good_loop(trials, reference, clock, tolerance_ps)
+      and every route: Route {
+        if was_measured(route, trials, reference, clock) {
+          is_disputed(route, trials, reference, tolerance_ps)
+        }
+      }
+  }
+}
+
 // Cuts a good loop at the clock, which leaves two routes. The shorter has less noise, so it comes
 // first, and gives the offset.
 fn cross_check(
@@ -66,6 +146,13 @@ fn cross_check(
   tolerance_ps: Tolerance,
 ) -> (Route, Route)? {
   claim if result is some((one, other)) { confirm(one, other, reference, clock, tolerance_ps) }
+  claim if result is some((one, other)) {
+    one.round == round
+      and is_end_of(one, readings)
+      and other.round == round
+      and is_end_of(other, readings)
+  }
+
   claim (result is not none)
     == (judge(readings, reference, tolerance_ps) is :good(_)
       and any i in 1..readings.size { readings[i].leg.pair.from == clock })
@@ -83,8 +170,32 @@ fn routes(round: Int, readings: [Reading], reference: Str, clock: Str) -> List<R
     joins(route, reference, clock) and are_simultaneous(route.readings)
   }
 
+  claim every route in result { route.round == round and is_end_of(route, readings) }
+  claim every route: Route {
+    if route.round == round
+        and is_end_of(route, readings)
+        and joins(route, reference, clock)
+        and are_simultaneous(route.readings) {
+      result.has(route)
+    }
+  }
+
   var found = List<Route>()
   for cut in 0..readings.size {
+    invariant every route: Route {
+      if route.round == round
+          and is_end_of(route, readings)
+          and joins(route, reference, clock)
+          and are_simultaneous(route.readings) {
+        found.has(route)
+          or if route.direction is :outward {
+            route.readings.size > cut
+          } else {
+            route.readings.size <= readings.size - cut
+          }
+      }
+    }
+
     head = readings[..cut + 1]
     if leads(head, reference, clock) and are_simultaneous(head) {
       found.push(Route { round, direction: :outward, readings: head })
@@ -101,6 +212,7 @@ fn routes(round: Int, readings: [Reading], reference: Str, clock: Str) -> List<R
 
 // `trials` are the ones that the clock took part in.
 pub fn assess(trials: [Trial], reference: Str, clock: Str, tolerance_ps: Tolerance) -> Offset {
+  claim is_justified(result, trials, reference, clock, tolerance_ps)
   claim if result is :cross_checked(one, other) {
     confirm(one, other, reference, clock, tolerance_ps)
   }
@@ -116,30 +228,74 @@ pub fn assess(trials: [Trial], reference: Str, clock: Str, tolerance_ps: Toleran
     }
   }
 
-  var candidates = List<Route>(), disputed_counters = Set<Text>()
+  // The reason that's given for an unavailable clock is the true one.
+  claim if result is :unavailable(reason) {
+    reason
+      == if every trial in trials { trial.was_interrupted() } {
+        :not_reached
+      } else if any trial in trials {
+        judge(trial.readings(), reference, tolerance_ps) is :bad(_)
+      } {
+        :routes_disagree
+      } else {
+        :no_usable_route
+      }
+  }
+
   for trial in trials {
     readings = trial.readings()
     if cross_check(trial.round, readings, reference, clock, tolerance_ps) is some((one, other)) {
       return :cross_checked(one, other)
     }
-
-    if judge(readings, reference, tolerance_ps) is :bad(_) {
-      for reading in readings { disputed_counters.add(reading.leg.counter) }
-    }
-
-    candidates.append(routes(trial.round, readings, reference, clock))
   }
 
   // Any counter of a bad loop may be the faulty one, so none of them is believed without a check.
-  candidates.retain(
-    route => not route.readings.any(reading => disputed_counters.has(reading.leg.counter))
-  )
+  disputed = counters_of_bad_loops(trials, reference, tolerance_ps)
+  var candidates = measured_routes(trials, reference, clock)
+  candidates.retain(route => not route.readings.any(reading => disputed.has(reading.leg.counter)))
   if candidates.min_by(route => route.readings.size) is some(shortest) {
     return :unchecked(shortest)
   }
 
   if trials.all(trial => trial.was_interrupted()) { return :unavailable(:not_reached) }
-  :unavailable(if disputed_counters.is_empty() { :no_usable_route } else { :routes_disagree })
+  :unavailable(if disputed.is_empty() { :no_usable_route } else { :routes_disagree })
+}
+
+fn measured_routes(trials: [Trial], reference: Str, clock: Str) -> List<Route> {
+  claim every route in result { was_measured(route, trials, reference, clock) }
+  claim every route: Route {
+    if was_measured(route, trials, reference, clock) { result.has(route) }
+  }
+
+  trials.flat_map(trial => routes(trial.round, trial.readings(), reference, clock))
+}
+
+fn counters_of_bad_loops(trials: [Trial], reference: Str, tolerance_ps: Tolerance) -> Set<Text> {
+  claim every counter: Text {
+    result.has(counter) == was_in_bad_loop(counter, trials, reference, tolerance_ps)
+  }
+
+  claim result.is_empty() == every trial in trials {
+    judge(trial.readings(), reference, tolerance_ps) is not :bad(_)
+  }
+
+  var counters = Set<Text>()
+  for done, trial in trials {
+    invariant every counter: Text {
+      counters.has(counter) == was_in_bad_loop(counter, trials[..done], reference, tolerance_ps)
+    }
+
+    invariant counters.is_empty() == every earlier in trials[..done] {
+      judge(earlier.readings(), reference, tolerance_ps) is not :bad(_)
+    }
+
+    readings = trial.readings()
+    if judge(readings, reference, tolerance_ps) is :bad(_) {
+      counters.extend(readings.map(reading => reading.leg.counter))
+    }
+  }
+
+  counters
 }
 
 // Whether each reading is the true difference, where `phase` gives each clock's true time.

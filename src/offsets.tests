@@ -50,3 +50,16 @@ test "a clock with no readings is unavailable" {
   expect describe("A", []) == "not_reached"
   expect describe("A", [trial([])]) == "no_usable_route"
 }
+
+test "a later bad loop withdraws an unchecked offset, if it shares any counter with its route" {
+  by_way_of_b = trial([reading("c3", "REF", "B", 40), reading(each("c1", "c2"), "B", "A", 60)])
+  expect describe("A", [by_way_of_b]) == "100, unchecked"
+  expect describe("A", [by_way_of_b, bad_loop()]) == "routes_disagree"
+}
+
+test "an unchecked offset takes the shortest route, whichever was measured first" {
+  by_way_of_b = trial([reading("c1", "REF", "B", 40), reading("c2", "B", "A", 60)])
+  direct = trial([reading("c3", "A", "REF", -103)], round: 2)
+  expect describe("A", [by_way_of_b, direct]) == "103, unchecked"
+  expect describe("A", [direct, by_way_of_b]) == "103, unchecked"
+}
