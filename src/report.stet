@@ -8,6 +8,11 @@ import ./plan { Plan }
 
 pub data Finding { clock: Text, offset: Offset }
 
+// The trials that have a leg to the clock, even if its reading was lost.
+pub spec fn trials_of(clock: Str, trials: [Trial]) -> [Trial] {
+  trials.filter(trial => any measurement in trial.measurements { measurement.leg.pair.to == clock })
+}
+
 pub fn findings(plan: Plan, trials: [Trial]) -> List<Finding> {
   claim result.size == plan.clocks.size
   claim every i, finding in result { finding.clock == plan.clocks[i] }
@@ -17,18 +22,38 @@ pub fn findings(plan: Plan, trials: [Trial]) -> List<Finding> {
     }
   }
 
-  var by_clock = Map<Text, List<Trial>>()
-  for trial in trials {
-    for measurement in trial.measurements {
-      clock = measurement.leg.pair.to
-      if clock != plan.reference { by_clock.get_or_insert(clock, []).push(trial) }
-    }
+  // Every status and offset follows from all of that clock's trials, and from nothing else.
+  claim every finding in result {
+    own = trials_of(finding.clock, trials)
+    offsets.is_justified(finding.offset, own, plan.reference, finding.clock, plan.tolerance_ps)
   }
 
+  by_clock = group_by_clock(trials, plan.reference)
   plan.clocks.map(clock => {
     own = by_clock.get(clock) else []
     Finding { clock, offset: assess(own, plan.reference, clock, plan.tolerance_ps) }
   })
+}
+
+fn group_by_clock(trials: [Trial], reference: Str) -> Map<Text, List<Trial>> {
+  claim every clock: Text {
+    if clock != reference { (result.get(clock) else []) == trials_of(clock, trials) }
+  }
+
+  var by_clock = Map<Text, List<Trial>>()
+  for done, trial in trials {
+    invariant every clock: Text {
+      if clock != reference {
+        (by_clock.get(clock) else []) == trials_of(clock, trials[..done])
+      }
+    }
+
+    for clock in Set.of(trial.measurements.map(measurement => measurement.leg.pair.to)) {
+      if clock != reference { by_clock.get_or_insert(clock, []).push(trial) }
+    }
+  }
+
+  by_clock
 }
 
 pub table status(offset: Offset) -> Str {
