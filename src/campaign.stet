@@ -18,8 +18,46 @@ pub table Ending | message: Str {
   interrupted    | "Interrupted"
 }
 
+// Whether the leg's counter gave this reading when it was asked for this gate, and its switch said
+// that it had settled on the leg's pair.
+spec fn is_genuine(measurement: Measurement, gate: Interval, settle: Duration) -> Bool {
+  if measurement.outcome is :usable(reading) {
+    reading.leg == measurement.leg
+      and any Counters.measure(counter, asked) returned :sampled(sample) {
+        counter == reading.leg.counter
+          and asked == gate
+          and sample.interval == reading.interval
+          and sample.difference_ps == reading.difference_ps
+      }
+      and any Switches.position(counter) returned :at(position) {
+        counter == reading.leg.counter
+          and position.pair == reading.leg.pair
+          and position.moved_at + settle <= reading.interval.start
+      }
+  } else {
+    true
+  }
+}
+
 // If it's canceled, this returns what has been measured so far.
 pub fn run(plan: Plan, timebase: Timebase) -> Campaign {
+  // The campaign has the trials of every round that was run, and no others.
+  claim every run_round(_, _, _, _) returned results {
+    every trial in results { result.trials.has(trial) }
+  }
+
+  claim every trial in result.trials {
+    any run_round(_, _, round, _) returned results { results.has(trial) and trial.round == round }
+  }
+
+  // Rounds are numbered in the order that they're run.
+  claim before run_round(_, _, round, _) { round == run_round.calls.size + 1 }
+
+  // Every reading came from the instruments.
+  claim every trial in result.trials {
+    every each in trial.measurements { is_genuine(each, trial.gate, plan.settle) }
+  }
+
   started_at = Clock.now() - timebase.now()
   var trials = List<Trial>()
   is_finished =
@@ -39,6 +77,8 @@ pub fn run(plan: Plan, timebase: Timebase) -> Campaign {
 fn run_rounds(plan: Plan, timebase: Timebase, edit trials: List<Trial>) -> Bool {
   var schedule = Schedule(plan), round = 1
   loop {
+    invariant round == run_round.calls.size + 1
+
     assignments = schedule.next_round()
     if assignments.is_empty() { return true }
     if next_gate(plan, timebase.now()).end >= plan.deadline { return false }
@@ -58,17 +98,17 @@ fn next_gate(plan: Plan, now: Duration) -> Interval {
 }
 
 fn run_round(plan: Plan, timebase: Timebase, round: Int, loops: [List<Leg>]) -> List<Trial> {
+  claim every trial in result { trial.round == round }
+  claim every trial in result {
+    every each in trial.measurements { is_genuine(each, trial.gate, plan.settle) }
+  }
+
   connections = tasks.map(loops, legs => tasks.map(legs, leg => connect(plan, leg)))
   gate = next_gate(plan, timebase.now())
-  trials = tasks.map(connections, legs => {
-    measurements = tasks.map(legs, ((leg, is_connected)) => {
-      Measurement {
-        leg,
-        outcome: if is_connected { measure(plan, leg, gate) } else { unanswered(:switch_failed) },
-      }
-    })
-
-    Trial { round, gate, measurements }
+  trials = tasks.map(connections, legs => Trial {
+    round,
+    gate,
+    measurements: measure_loop(plan, legs, gate),
   })
 
   // A round takes its time even if every call failed at once. Otherwise a brief outage could use up
@@ -80,6 +120,19 @@ fn run_round(plan: Plan, timebase: Timebase, round: Int, loops: [List<Leg>]) -> 
 fn connect(plan: Plan, leg: Leg) -> (Leg, Bool) {
   answer = tasks.limit_waits(plan.timeout, () => Switches.connect(leg.counter, leg.pair))
   (leg, answer is :connected)
+}
+
+fn measure_loop(plan: Plan, legs: [(Leg, Bool)], gate: Interval) -> List<Measurement> {
+  claim every measurement in result { is_genuine(measurement, gate, plan.settle) }
+
+  tasks.map(legs, ((leg, is_connected)) => measure_leg(plan, leg, is_connected, gate))
+}
+
+fn measure_leg(plan: Plan, leg: Leg, is_connected: Bool, gate: Interval) -> Measurement {
+  claim is_genuine(result, gate, plan.settle)
+
+  outcome = if is_connected { measure(plan, leg, gate) } else { unanswered(:switch_failed) }
+  Measurement { leg, outcome }
 }
 
 fn measure(plan: Plan, leg: Leg, gate: Interval) -> Outcome {

@@ -58,6 +58,16 @@ fn report_error(exit_code: u8, message: Str) -> u8 {
 }
 
 fn main() -> u8 {
+  // A campaign is always followed by its report, which is made from the trials that it measured.
+  claim after campaign.run(_, _) returned _ { io.write_stdout called }
+  claim before io.write_stdout(output) {
+    any campaign.run(plan, _) returned measured {
+      findings = report.findings(plan, measured.trials)
+      output == report.text(plan, measured, findings).bytes
+        or output == json_report.text(plan, measured, findings).bytes
+    }
+  }
+
   options = cli.read<Options>("clockcomp") catch e { return cli.report(e) }
   (plan, bench) = read_inputs(options) catch e { return report_error(2, e.message) }
   (measured, received) =
