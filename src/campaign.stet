@@ -50,7 +50,9 @@ pub fn run(plan: Plan, timebase: Timebase) -> Campaign {
     any run_round(_, _, round, _) returned results { results.has(trial) and trial.round == round }
   }
 
-  // Rounds are numbered in the order that they're run.
+  // The instruments are only used in rounds, which are numbered in the order that they're run.
+  claim never uses Switches except [run_round]
+  claim never uses Counters except [run_round]
   claim before run_round(_, _, round, _) { round == run_round.calls.size + 1 }
 
   // Every reading came from the instruments.
@@ -97,7 +99,26 @@ fn next_gate(plan: Plan, now: Duration) -> Interval {
   Interval { start, end: start + plan.gate }
 }
 
+// Whether no counter is on two legs, of one loop or of different loops.
+spec fn has_one_job_each(loops: [List<Leg>]) -> Bool {
+  every j in 0..loops.size {
+    loops[j].all_distinct(leg => leg.counter) and every i in 0..j {
+      every a in loops[i] {
+        every b in loops[j] { a.counter != b.counter }
+      }
+    }
+  }
+}
+
 fn run_round(plan: Plan, timebase: Timebase, round: Int, loops: [List<Leg>]) -> List<Trial> {
+  // No counter is given two pairs in a round.
+  proved require has_one_job_each(loops)
+  claim before Switches.connect(counter, pair) {
+    any legs in loops {
+      any leg in legs { leg.counter == counter and leg.pair == pair }
+    }
+  }
+
   claim every trial in result { trial.round == round }
   claim every trial in result {
     every each in trial.measurements { is_genuine(each, trial.gate, plan.settle) }

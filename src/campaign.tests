@@ -98,6 +98,16 @@ test "whichever calls are lost or late, every reading that's used is true, and i
   expect campaign.elapsed <= plan.deadline
 }
 
+test "whichever calls are lost or late, no counter is asked for two gates that overlap" {
+  plan = Plan { ..plan_for(4, 5), deadline: 1m }
+  _ = simulate(() => run_on(plan, bench_for(plan, [("c2", CounterModel { bias_ps: 11 })])))
+  var free_at = Map<Text, Duration>()
+  for call in Counters.measure.calls {
+    expect call.args.gate.start >= (free_at.get(call.args.counter) else 0s)
+    free_at[call.args.counter] = call.args.gate.end
+  }
+}
+
 test "a sample is lost unless the counter and its switch both vouch for it" {
   plan = plan_for(1, 1)
   leg = Leg { counter: "c1", pair: Pair { from: "REF", to: "K1" } }

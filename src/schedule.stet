@@ -9,9 +9,13 @@ import ./suspects { Standing, Suspects }
 type Team = List<Text>
 
 // A loop from the reference through one or two clocks, and the teams that it has failed on.
-pub data Job { clocks: List<Text>, failed_teams: List<Team> = [] }
+pub type Job { clocks: List<Text>, failed_teams: List<Team> = [] }
+  claim 1 <= @clocks.size <= 2
 
-pub data Assignment { job: Job, team: Team }
+// A team has a counter for each leg, except that a lab's only counter just measures the first.
+pub type Assignment { job: Job, team: Team }
+  claim @team.size == @job.clocks.size + 1 or @team.size == @job.clocks.size == 1
+  claim @team.all_distinct(counter => counter)
 
 pub type Schedule {
   plan: read Plan,
@@ -19,9 +23,23 @@ pub type Schedule {
   repeats: Deque<Job> = Deque(),
   suspects: Suspects = Suspects(),
 }
+  claim every job in @repeats { job.clocks.size == 1 or @plan.counters.size >= 3 }
 
-// A team has a counter for each leg, except that a lab's only counter just measures the first.
+pub spec fn share_no_counter(round: [Assignment]) -> Bool {
+  every j in 0..round.size {
+    every i in 0..j {
+      every counter in round[i].team { not round[j].team.has(counter) }
+    }
+  }
+}
+
+spec fn are_free(team: [Text], busy: Set<Text>) -> Bool {
+  every counter in team { not busy.has(counter) }
+}
+
 pub fn Assignment.legs(self, reference: Str) -> List<Leg> {
+  claim result.size == @team.size and every i, leg in result { leg.counter == @team[i] }
+
   stops: List<Text> = [reference] + @job.clocks + [reference]
   List.filled_by(@team.size, i => Leg {
     counter: @team[i],
@@ -37,13 +55,19 @@ pub fn Schedule.new(plan: Plan) -> Schedule {
 
 // Returns loops that can all be measured at once, or none if the campaign is finished.
 pub fn Schedule.next_round(edit self) -> List<Assignment> {
+  claim share_no_counter(result)
+
   standings = @suspects.rank(@plan.counters)
   var round = List<Assignment>(), busy = Set<Text>()
   while (@next_first_try(standings, busy) else @next_repeat(standings, busy)) is some(assignment) {
-    for counter in assignment.team {
-      if not busy.add(counter) { panic("a counter has two jobs in one round") }
+    invariant share_no_counter(round)
+    invariant every earlier in round {
+      every counter in earlier.team { busy.has(counter) }
     }
 
+    invariant @plan == old @plan
+
+    busy.extend(assignment.team)
     round.push(assignment)
   }
 
@@ -52,6 +76,10 @@ pub fn Schedule.next_round(edit self) -> List<Assignment> {
 
 // A triangle checks two clocks on three counters, so it's preferred to a loop of two counters.
 fn Schedule.next_first_try(edit self, standings: [Standing], busy: Set<Text>) -> Assignment? {
+  proved require standings.size == @plan.counters.size
+    and standings.all_distinct(each => each.counter)
+  claim if result is some(assignment) { are_free(assignment.team, busy) }
+
   if @untried.is_empty() { return none }
   var team = @sound_team(standings, busy, min(@untried.size + 1, 3))
   if team.size < 2 {
@@ -60,15 +88,17 @@ fn Schedule.next_first_try(edit self, standings: [Standing], busy: Set<Text>) ->
     team = standings.first_items(2).map(standing => standing.counter)
   }
 
-  clock_count = if team.size == 3 { 2 } else { 1 }
-  clocks =
-    List.filled_by(clock_count, _ => @untried.pop_front() else panic("the team is too large"))
+  var clocks: List<Text> = [@untried.pop_front() else never]
+  if team.size == 3 { clocks.push(@untried.pop_front() else never) }
   Assignment { job: Job { clocks }, team }
 }
 
 // Returns up to `size` of the least suspected free counters, among which none is known to be at
 // fault.
 fn Schedule.sound_team(self, standings: [Standing], busy: Set<Text>, size: Int) -> Team {
+  proved require size > 0 and standings.all_distinct(each => each.counter)
+  claim result.size <= size and result.all_distinct(counter => counter) and are_free(result, busy)
+
   var team: Team = []
   for standing in standings {
     if busy.has(standing.counter) { continue }
@@ -82,6 +112,10 @@ fn Schedule.sound_team(self, standings: [Standing], busy: Set<Text>, size: Int) 
 
 // A repeat waits for the counters that suit it best, and doesn't settle for those that are free.
 fn Schedule.next_repeat(edit self, standings: [Standing], busy: Set<Text>) -> Assignment? {
+  proved require standings.size == @plan.counters.size
+    and standings.all_distinct(each => each.counter)
+  claim if result is some(assignment) { are_free(assignment.team, busy) }
+
   job = try @repeats.first()
   ranked = standings.sorted_by(each => {
     (
@@ -101,6 +135,11 @@ fn Job.failures_on(self, counter: Str) -> Int { @failed_teams.count(team => team
 
 // Takes the best counters, but no two that have failed as a team until every two have.
 fn Job.choose_team(self, ranked: [Text]) -> Team {
+  proved require ranked.all_distinct(counter => counter)
+  require @clocks.size == 1 or ranked.size >= 3
+  claim result.size == min(@clocks.size + 1, ranked.size)
+  claim result.all_distinct(counter => counter)
+
   if @clocks.size == 2 { return ranked[..3] }
   for at, second in ranked {
     for first in ranked[..at] {

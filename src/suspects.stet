@@ -51,6 +51,8 @@ pub data Standing { counter: Text, is_faulty: Bool, suspicion_count: Int }
 
 // Puts the least suspected counters first.
 pub fn Suspects.rank(self, counters: [Text]) -> List<Standing> {
+  claim is_permutation(result.map(standing => standing.counter), counters)
+
   standings = counters.map(counter => Standing {
     counter,
     is_faulty: @has_culprit([counter]),
