@@ -110,7 +110,7 @@ spec fn has_one_job_each(loops: [List<Leg>]) -> Bool {
   }
 }
 
-fn run_round(plan: Plan, timebase: Timebase, round: Int, loops: [List<Leg>]) -> List<Trial> {
+fn run_round(plan: Plan, timebase: Timebase, round: Size, loops: [List<Leg>]) -> List<Trial> {
   // No counter is given two pairs in a round.
   proved require has_one_job_each(loops)
   claim before Switches.connect(counter, pair) {

@@ -21,7 +21,7 @@ pub fn reading(
 }
 
 // A trial whose gate is the interval that `reading` covers by default.
-pub fn trial(readings: [Reading], round: Int = 1) -> Trial {
+pub fn trial(readings: [Reading], round: Size = 1) -> Trial {
   measurements = readings.map(each => Measurement { leg: each.leg, outcome: :usable(each) })
   Trial { round, gate: Interval { start: 1s, end: 2s }, measurements }
 }

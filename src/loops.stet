@@ -68,7 +68,7 @@ pub fn judge(readings: [Reading], reference: Str, tolerance_ps: Tolerance) -> Ve
 
 // One try at a loop: its measurements in order, starting from the reference clock. The gate is the
 // interval that the counters were asked to cover.
-pub data Trial { round: Int, gate: Interval, measurements: List<Measurement> }
+pub data Trial { round: Size, gate: Interval, measurements: List<Measurement> }
 
 pub fn Trial.readings(self) -> List<Reading> {
   claim every reading in result {

@@ -2,6 +2,10 @@
 //
 // Compares the clocks that PLAN lists with its reference, on the stand-in instruments that BENCH
 // describes, and prints a report.
+
+// A panic would lose the report, and with it all that the campaign had measured.
+must not panic
+
 import cli
 import io
 import json { Json }

@@ -96,3 +96,14 @@ test "--json prints the report as JSON" with scenarios {
     expect json.parse(run.stdout).at("clocks").item(1).at("offset_ps").text() == "-50"
   })
 }
+
+test "the most extreme bench still gets a report on every clock" with scenarios {
+  with_tool(() => {
+    (least, most) = (Int.min_value(), Int.max_value())
+    a = `"A": {"offset_ps": ` + "{most}" + `, "drift_ps_per_s": ` + "{most}}"
+    b = `"B": {"offset_ps": ` + "{least}}"
+    write_file("bench", `{"clocks": {` + "{a}, {b}}}")
+    expect summary(run_command("plan bench").stdout)
+      == ["A unavailable no", "B unchecked {least}", "C cross-checked 0"]
+  })
+}

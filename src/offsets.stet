@@ -3,7 +3,7 @@ import ./loops { Tolerance, Trial, are_simultaneous, exact_sum, judge, leads, su
 import ./measurement { Interval, Reading }
 
 // A chain of readings from the reference to a clock (outward), or from the clock back (homeward).
-pub data Route { round: Int, direction: Direction, readings: List<Reading> }
+pub data Route { round: Int, direction: Direction, readings: List<Reading> } where readings.size > 0
 pub type Direction = outward | homeward
 
 pub type Offset =

@@ -56,10 +56,12 @@ pub fn Schedule.new(plan: Plan) -> Schedule {
 // Returns loops that can all be measured at once, or none if the campaign is finished.
 pub fn Schedule.next_round(edit self) -> List<Assignment> {
   claim share_no_counter(result)
+  claim terminates
 
   standings = @suspects.rank(@plan.counters)
   var round = List<Assignment>(), busy = Set<Text>()
   while (@next_first_try(standings, busy) else @next_repeat(standings, busy)) is some(assignment) {
+    decreases @untried.size + @repeats.size
     invariant share_no_counter(round)
     invariant every earlier in round {
       every counter in earlier.team { busy.has(counter) }

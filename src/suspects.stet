@@ -7,7 +7,7 @@ import ./measurement { Measurement }
 const rounds_remembered = 10
 
 // At least one of these counters was at fault in that round.
-type Suspicion { counters: List<Text>, round: Int }
+type Suspicion { counters: List<Text>, round: Size }
 
 pub type Suspects { suspicions: List<Suspicion> }
 
