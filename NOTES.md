@@ -15,7 +15,10 @@
 3. A loop's sum is exact, in whole picoseconds, however large its readings are.
 4. An offset is called cross-checked only when two routes that share no measurement agree within
    the tolerance.
-5. A bad loop is repeated on other counters, so one faulty counter doesn't cost me a clock.
+5. A bad loop is repeated on other counters, so one faulty counter doesn't cost me a clock. That needs
+   three counters or more, working clocks, other counters that agree within the tolerance, time
+   before the deadline, and enough repeats. If the fault spoils every loop that it's in, `max_repeats`
+   has to be at least 3 with three counters, 2 with four, and 1 with more.
 6. No counter is asked to measure two pairs at once.
 7. Measuring stops by the deadline and I get a report on every clock, whatever the instruments do.
 

@@ -67,6 +67,6 @@ Real instruments would provide the two ports in src/instruments.stet, as src/ben
 
 That no counter has two jobs in a round is checked on every round.
 
-The rest is only tested: that repeats go to other counters, that one faulty counter among three or
-more costs no clock, that measuring stops at the deadline, the reading of the two files, and the
+The rest is only tested: that repeats go to other counters, that one faulty counter costs no clock
+(under the conditions of rule 5 in NOTES.md), that measuring stops at the deadline, the reading of the two files, and the
 printing of the report. The tests include lost and late calls, and a campaign of 3,000 clocks.

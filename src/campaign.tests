@@ -1,6 +1,6 @@
 import sim
 import ./bench { Bench, ClockModel, Contacts, CounterModel, Fault, Relays, StandIns }
-import ./helpers { plan_for }
+import ./helpers { plan_for, repeats_needed }
 import ./measurement { Pair, Sample }
 import ./offsets { Offset, assess }
 
@@ -55,6 +55,38 @@ test "one faulty counter among three or more costs no clock" {
   faulty = plan.counters[each(0..plan.counters.size)]
   campaign = run_on(plan, bench_for(plan, [(faulty, CounterModel { bias_ps: 11, fault })]))
   expect plan.clocks.all(clock => campaign.has_true_offset(plan, clock))
+}
+
+test "a steady fault costs no clock with just the repeats needed, even once its suspicion lapses" {
+  set_time_limit(120s)
+  counter_count = each(3..=6)
+
+  // With 19, 31 or 71 clocks, a lapse falls so that one of these faults needs the last repeat.
+  clock_count = each(2, 19, 31, 71)
+  plan = Plan {
+    ..plan_for(clock_count, counter_count),
+    max_repeats: repeats_needed(counter_count),
+    timeout: 6s,  // A late counter's reading arrives, for the wrong interval.
+  }
+
+  fault: Fault? = each(none, :silent, :late, :jammed_switch, :bouncing_switch)
+  faulty = plan.counters[each(0..counter_count)]
+  campaign = run_on(plan, bench_for(plan, [(faulty, CounterModel { bias_ps: 11, fault })]))
+  expect plan.clocks.all(clock => campaign.has_true_offset(plan, clock))
+  if clock_count == 71 { expect campaign.trials.any(trial => trial.round > 12) }
+}
+
+test "with one repeat fewer, a biased counter can cost a clock, but gives no wrong offset" {
+  (clock_count, counter_count) = each((31, 3), (2, 4), (1, 5))
+  plan = Plan {
+    ..plan_for(clock_count, counter_count),
+    max_repeats: repeats_needed(counter_count) - 1,
+  }
+
+  campaign = run_on(plan, bench_for(plan, [("c1", CounterModel { bias_ps: 11 })]))
+  lost = plan.clocks.filter(clock => not campaign.has_true_offset(plan, clock))
+  expect not lost.is_empty()
+  expect lost.all(clock => campaign.offset(plan, clock) is :unavailable(:routes_disagree))
 }
 
 test "a dead clock is unavailable, and the clock that shared its loop is still checked" {

@@ -39,6 +39,13 @@ pub fn plan_for(clock_count: Size, counter_count: Size) -> Plan {
   }
 }
 
+// The repeats that rule 5 needs, if the faulty counter spoils every loop that it's in.
+pub table repeats_needed(counter_count: Int) -> Int {
+  3    => 3
+  4    => 2
+  else => 1
+}
+
 // A campaign for `plan_for(4, 2)` that has each status in it.
 pub fn mixed_campaign() -> Campaign {
   var broken = trial([reading("c1", "REF", "K2", -20)], round: 2)

@@ -45,6 +45,26 @@ test "a biased counter shows in the evidence, but not in the offsets" with scena
   })
 }
 
+test "two clocks on three counters, of which one is biased, need a second repeat" with scenarios {
+  with_tool(() => {
+    (max_repeats, status, exit_code) = each((1, "unavailable", 1), (2, "cross-checked", 0))
+    two_clocks = plan_file.replace(`, "C"`, "")
+    write_file(
+      "plan",
+      two_clocks.replace(
+        `"tolerance_ps": 10`,
+        `"tolerance_ps": 30, "max_repeats": ` + "{max_repeats}",
+      ),
+    )
+    write_file("bench", `{"counters": {"c1": {"bias_ps": 400}}}`)
+    run = run_command("--json plan bench")
+    document = json.parse(run.stdout)
+    expect document.at("clocks").items().map(entry => entry.at("status").text() == status)
+      == [true, true]
+    expect run.exit_code == exit_code
+  })
+}
+
 test "it exits with 1 if any clock isn't cross-checked" with scenarios {
   with_tool(() => {
     write_file("bench", `{"clocks": {"B": {"is_dead": true}}}`)

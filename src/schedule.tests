@@ -1,4 +1,4 @@
-import ./helpers { plan_for, reading, trial }
+import ./helpers { plan_for, reading, repeats_needed, trial }
 
 // Plays a schedule to its end, with biased counters, and describes each round.
 fn rounds(plan: Plan, biased: [Str] = []) -> List<Text> {
@@ -59,4 +59,22 @@ test "once a faulty counter has been found, it's left out" {
 test "whichever of three counters is faulty, it's found within three rounds" {
   faulty = each("c1", "c2", "c3")
   expect not rounds(plan_for(9, 3), [faulty])[3..].any(round => round.contains(faulty))
+}
+
+test "however long the campaign, a biased counter leaves no use for more repeats than are needed" {
+  set_time_limit(120s)
+  counter_count = each(3..=6)
+  biased = "c{each(1..=counter_count)}"
+  for clock_count in 1..=60 {
+    plan = Plan {
+      ..plan_for(clock_count, counter_count),
+      max_repeats: repeats_needed(counter_count),
+    }
+
+    expect rounds(plan, [biased]) == rounds(Plan { ..plan, max_repeats: 99 }, [biased])
+  }
+}
+
+test "a faulty counter is tried again once its suspicion has lapsed" {
+  expect rounds(plan_for(31, 3), ["c1"])[11..].any(round => round.contains("c1"))
 }
