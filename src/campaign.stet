@@ -86,7 +86,7 @@ fn run_rounds(plan: Plan, timebase: Timebase, edit trials: List<Trial>) -> Bool 
     if next_gate(plan, timebase.now()).end >= plan.deadline { return false }
 
     results = run_round(plan, timebase, round, assignments.map(each => each.legs(plan.reference)))
-    for i, trial in results { schedule.record(assignments[i], trial) }
+    schedule.record_round(assignments, results)
     trials.append(results)
     if tasks.is_canceled() { return false }
     round += 1

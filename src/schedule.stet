@@ -5,12 +5,14 @@ import ./measurement { Leg, Pair }
 import ./plan { Plan }
 import ./suspects { Standing, Suspects }
 
+part proofs/schedule
+
 // The counters that measure one loop, in the order of its legs.
 type Team = List<Text>
 
 // A loop from the reference through one or two clocks, and the teams that it has failed on.
 pub type Job { clocks: List<Text>, failed_teams: List<Team> = [] }
-  claim 1 <= @clocks.size <= 2
+  claim @clocks.size == 1 or (@clocks.size == 2 and @failed_teams.size <= 1)
 
 // A team has a counter for each leg, except that a lab's only counter just measures the first.
 pub type Assignment { job: Job, team: Team }
@@ -23,7 +25,8 @@ pub type Schedule {
   repeats: Deque<Job> = Deque(),
   suspects: Suspects = Suspects(),
 }
-  claim every job in @repeats { job.clocks.size == 1 or @plan.counters.size >= 3 }
+  claim every job in @repeats { job.clocks.size == 1 or @plan.counters.size >= 6 }
+  claim every job in @repeats { are_varied(job.failed_teams, @plan.counters) }
 
 pub spec fn share_no_counter(round: [Assignment]) -> Bool {
   every j in 0..round.size {
@@ -31,6 +34,12 @@ pub spec fn share_no_counter(round: [Assignment]) -> Bool {
       every counter in round[i].team { not round[j].team.has(counter) }
     }
   }
+}
+
+// Whether this schedule could have made the assignment. With three counters or more, no counter is
+// then in every one of a job's first four teams.
+pub spec fn Schedule.can_record(self, assignment: Assignment) -> Bool {
+  are_varied(assignment.job.failed_teams + [assignment.team], @plan.counters)
 }
 
 spec fn are_free(team: [Text], busy: Set<Text>) -> Bool {
@@ -57,6 +66,7 @@ pub fn Schedule.new(plan: Plan) -> Schedule {
 pub fn Schedule.next_round(edit self) -> List<Assignment> {
   claim share_no_counter(result)
   claim terminates
+  claim every assignment in result { @can_record(assignment) }
 
   standings = @suspects.rank(@plan.counters)
   var round = List<Assignment>(), busy = Set<Text>()
@@ -67,6 +77,7 @@ pub fn Schedule.next_round(edit self) -> List<Assignment> {
       every counter in earlier.team { busy.has(counter) }
     }
 
+    invariant every earlier in round { @can_record(earlier) }
     invariant @plan == old @plan
 
     busy.extend(assignment.team)
@@ -78,8 +89,9 @@ pub fn Schedule.next_round(edit self) -> List<Assignment> {
 
 // A triangle checks two clocks on three counters, so it's preferred to a loop of two counters.
 fn Schedule.next_first_try(edit self, standings: [Standing], busy: Set<Text>) -> Assignment? {
-  proved require standings.size == @plan.counters.size
-    and standings.all_distinct(each => each.counter)
+  proved require is_permutation(standings.map(standing => standing.counter), @plan.counters)
+  claim @plan == old @plan
+  claim if result is some(assignment) { @can_record(assignment) }
   claim if result is some(assignment) { are_free(assignment.team, busy) }
 
   if @untried.is_empty() { return none }
@@ -114,23 +126,41 @@ fn Schedule.sound_team(self, standings: [Standing], busy: Set<Text>, size: Int) 
 
 // A repeat waits for the counters that suit it best, and doesn't settle for those that are free.
 fn Schedule.next_repeat(edit self, standings: [Standing], busy: Set<Text>) -> Assignment? {
-  proved require standings.size == @plan.counters.size
-    and standings.all_distinct(each => each.counter)
+  proved require is_permutation(standings.map(standing => standing.counter), @plan.counters)
+  claim @plan == old @plan
+  claim if result is some(assignment) { @can_record(assignment) }
   claim if result is some(assignment) { are_free(assignment.team, busy) }
 
   job = try @repeats.first()
+  ranked = job.rank(standings, busy)
+  team = job.choose_team(ranked)
+  proof next_team_keeps_variety(job.failed_teams, team, ranked, @plan.counters)
+  if team.any(counter => busy.has(counter)) { return none }
+  Assignment { job: try @repeats.pop_front(), team }
+}
+
+// Puts the counters that suit the job best first.
+fn Job.rank(self, standings: [Standing], busy: Set<Text>) -> List<Text> {
+  claim is_permutation(result, standings.map(standing => standing.counter))
+  claim if @failed_teams.size >= 3 { has_spared_first(result, @failed_teams) }
+
   ranked = standings.sorted_by(each => {
     (
+      @keeps_failing_on(each.counter),
       each.is_faulty,
-      job.failures_on(each.counter),
+      @failures_on(each.counter),
       each.suspicion_count > 0,
       busy.has(each.counter),
     )
   })
 
-  team = job.choose_team(ranked.map(standing => standing.counter))
-  if team.any(counter => busy.has(counter)) { return none }
-  Assignment { job: try @repeats.pop_front(), team }
+  ranked.map(standing => standing.counter)
+}
+
+// Whether the counter was in each of three or more failed loops. That outweighs its standing, since
+// a fault that comes and goes can clear itself in a good loop, and leave sound counters blamed.
+fn Job.keeps_failing_on(self, counter: Str) -> Bool {
+  @failed_teams.size >= 3 and @failed_teams.all(team => team.has(counter))
 }
 
 fn Job.failures_on(self, counter: Str) -> Int { @failed_teams.count(team => team.has(counter)) }
@@ -141,10 +171,19 @@ fn Job.choose_team(self, ranked: [Text]) -> Team {
   require @clocks.size == 1 or ranked.size >= 3
   claim result.size == min(@clocks.size + 1, ranked.size)
   claim result.all_distinct(counter => counter)
+  claim if @clocks.size == 1 and ranked.size >= 3 {
+    is_best_new_pair(result, ranked, @failed_teams)
+  }
 
   if @clocks.size == 2 { return ranked[..3] }
   for at, second in ranked {
-    for first in ranked[..at] {
+    invariant every j in 0..at {
+      every i in 0..j { not is_new_pair(ranked[i], ranked[j], @failed_teams) }
+    }
+
+    for done, first in ranked[..at] {
+      invariant every i in 0..done { not is_new_pair(ranked[i], second, @failed_teams) }
+
       if not @failed_teams.any(team => team.size == 2 and team.has(first) and team.has(second)) {
         return [first, second]
       }
@@ -154,8 +193,22 @@ fn Job.choose_team(self, ranked: [Text]) -> Team {
   ranked.first_items(2)
 }
 
+pub fn Schedule.record_round(edit self, round: [Assignment], trials: [Trial]) {
+  require trials.size == round.size
+  proved require every assignment in round { @can_record(assignment) }
+
+  for i, trial in trials {
+    invariant every assignment in round { @can_record(assignment) }
+
+    @record(round[i], trial)
+  }
+}
+
 // Takes note of how a loop went, and queues its repeats if they could do better.
-pub fn Schedule.record(edit self, assignment: Assignment, trial: Trial) {
+fn Schedule.record(edit self, assignment: Assignment, trial: Trial) {
+  proved require @can_record(assignment)
+  claim @plan == old @plan
+
   verdict = judge(trial.readings(), @plan.reference, @plan.tolerance_ps)
   @suspects.record(trial, verdict)
 

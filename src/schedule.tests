@@ -1,7 +1,10 @@
+import sim
 import ./helpers { plan_for, reading, repeats_needed, trial }
+import ./report
 
-// Plays a schedule to its end, with biased counters, and describes each round.
-fn rounds(plan: Plan, biased: [Str] = []) -> List<Text> {
+// Plays a schedule to its end, and describes each round. The biased counters only read true in
+// `sound_rounds`.
+fn rounds(plan: Plan, biased: [Str] = [], sound_rounds: [Int] = []) -> List<Text> {
   var schedule = Schedule(plan), described = List<Text>()
   loop {
     round = schedule.next_round()
@@ -15,7 +18,7 @@ fn rounds(plan: Plan, biased: [Str] = []) -> List<Text> {
           leg.counter,
           leg.pair.from,
           leg.pair.to,
-          if biased.has(leg.counter) { 99 } else { 0 },
+          if biased.has(leg.counter) and not sound_rounds.has(described.size) { 99 } else { 0 },
         )
       })
 
@@ -77,4 +80,49 @@ test "however long the campaign, a biased counter leaves no use for more repeats
 
 test "a faulty counter is tried again once its suspicion has lapsed" {
   expect rounds(plan_for(31, 3), ["c1"])[11..].any(round => round.contains("c1"))
+}
+
+test "a fault that comes and goes, and so puts the blame on sound counters, takes three repeats" {
+  plan = Plan { ..plan_for(15, 4), max_repeats: 3 }
+  sound_rounds = [3, 5, 6, 7, 8, 9, 10, 11, 13, 15, 16, 20, 25]
+  expect rounds(plan, ["c1"], sound_rounds)
+    == rounds(Plan { ..plan, max_repeats: 99 }, ["c1"], sound_rounds)
+}
+
+type Behavior = sound | biased | late | silent | no_signal
+type Cycle = List<Behavior> where it.size > 0
+type ClockCount = Int where 1 <= it <= 40
+type CounterCount = Int where 3 <= it <= 7
+
+test "whatever one counter does from round to round, three repeats check every clock" (
+  clock_count: ClockCount,
+  counter_count: CounterCount,
+  cycle: Cycle,
+) {
+  plan = Plan { ..plan_for(clock_count, counter_count), max_repeats: 3 }
+  faulty = plan.counters[Sim.below(counter_count)]
+  var schedule = Schedule(plan), trials = List<Trial>()
+  for round in 1..=4 * clock_count {
+    for assignment in schedule.next_round() {
+      legs = assignment.legs("REF")
+      var played =
+        trial(legs.map(leg => reading(leg.counter, leg.pair.from, leg.pair.to, 0)), round)
+      if assignment.team.find(faulty) is some(at) {
+        pair = legs[at].pair
+        played.measurements[at].outcome = match cycle[round % cycle.size] {
+          :sound => :usable(reading(faulty, pair.from, pair.to, 0))
+          :biased => :usable(reading(faulty, pair.from, pair.to, 11))
+          :late => :usable(reading(faulty, pair.from, pair.to, 0, start: 5s))
+          :silent => :lost(:counter_failed)
+          :no_signal => :lost(:no_signal)
+        }
+      }
+
+      schedule.record(assignment, played)
+      trials.push(played)
+    }
+  }
+
+  expect schedule.next_round().is_empty()
+  expect report.findings(plan, trials).all(finding => finding.offset is :cross_checked(_, _))
 }
