@@ -5,7 +5,7 @@ import ./instruments { Counters, Switches, Timebase }
 import ./loops { Trial }
 import ./measurement { Interval, Leg, Measurement, Outcome, Problem, admit }
 import ./plan { Plan }
-import ./schedule { Schedule }
+import ./schedule { Schedule, was_tried_enough }
 
 // A gate is set at least this far ahead, so that every counter is armed before it opens.
 const arming_time = 50ms
@@ -39,25 +39,31 @@ spec fn is_genuine(measurement: Measurement, gate: Interval, settle: Duration) -
   }
 }
 
+// Whether these are the trials of every round that was run and no others, with genuine readings.
+spec fn are_the_measured_trials(trials: [Trial], settle: Duration) -> Bool {
+  every run_round(_, _, _, _) returned results {
+    every trial in results { trials.has(trial) }
+  }
+    and every trial in trials {
+      any run_round(_, _, round, _) returned results { results.has(trial) and trial.round == round }
+    }
+    and every trial in trials {
+      every each in trial.measurements { is_genuine(each, trial.gate, settle) }
+    }
+}
+
 // If it's canceled, this returns what has been measured so far.
 pub fn run(plan: Plan, timebase: Timebase) -> Campaign {
-  // The campaign has the trials of every round that was run, and no others.
-  claim every run_round(_, _, _, _) returned results {
-    every trial in results { result.trials.has(trial) }
-  }
-
-  claim every trial in result.trials {
-    any run_round(_, _, round, _) returned results { results.has(trial) and trial.round == round }
-  }
+  claim are_the_measured_trials(result.trials, plan.settle)
 
   // The instruments are only used in rounds, which are numbered in the order that they're run.
   claim never uses Switches except [run_round]
   claim never uses Counters except [run_round]
   claim before run_round(_, _, round, _) { round == run_round.calls.size + 1 }
 
-  // Every reading came from the instruments.
-  claim every trial in result.trials {
-    every each in trial.measurements { is_genuine(each, trial.gate, plan.settle) }
+  // It doesn't finish while any one counter could be the reason that a clock has no good loop.
+  claim if result.ending is :finished {
+    every clock in plan.clocks { was_tried_enough(clock, result.trials, plan) }
   }
 
   started_at = Clock.now() - timebase.now()
@@ -77,9 +83,18 @@ pub fn run(plan: Plan, timebase: Timebase) -> Campaign {
 
 // Returns whether it got to the end of the schedule.
 fn run_rounds(plan: Plan, timebase: Timebase, edit trials: List<Trial>) -> Bool {
+  proved require trials.is_empty()
+  claim are_the_measured_trials(trials, plan.settle)
+  claim if result {
+    every clock in plan.clocks { was_tried_enough(clock, trials, plan) }
+  }
+
   var schedule = Schedule(plan), round = 1
   loop {
     invariant round == run_round.calls.size + 1
+    invariant are_the_measured_trials(trials, plan.settle)
+    invariant schedule.plan == plan and schedule.recorded == trials
+    invariant every clock in plan.clocks { schedule.accounts_for(clock) }
 
     assignments = schedule.next_round()
     if assignments.is_empty() { return true }
@@ -119,12 +134,17 @@ fn run_round(plan: Plan, timebase: Timebase, round: Size, loops: [List<Leg>]) ->
     }
   }
 
-  claim every trial in result { trial.round == round }
+  claim result.size == loops.size
+  claim every i, trial in result { trial.round == round and trial.has_legs(loops[i]) }
   claim every trial in result {
     every each in trial.measurements { is_genuine(each, trial.gate, plan.settle) }
   }
 
-  connections = tasks.map(loops, legs => tasks.map(legs, leg => connect(plan, leg)))
+  connections = tasks.map(loops, legs => connect_loop(plan, legs))
+  prove every i, legs in connections {
+    legs.size == loops[i].size and every j, each in legs { each.0 == loops[i][j] }
+  }
+
   gate = next_gate(plan, timebase.now())
   trials = tasks.map(connections, legs => Trial {
     round,
@@ -138,19 +158,26 @@ fn run_round(plan: Plan, timebase: Timebase, round: Size, loops: [List<Leg>]) ->
   trials
 }
 
+fn connect_loop(plan: Plan, legs: [Leg]) -> List<(Leg, Bool)> {
+  claim result.size == legs.size and every i, connection in result { connection.0 == legs[i] }
+
+  tasks.map(legs, leg => connect(plan, leg))
+}
+
 fn connect(plan: Plan, leg: Leg) -> (Leg, Bool) {
   answer = tasks.limit_waits(plan.timeout, () => Switches.connect(leg.counter, leg.pair))
   (leg, answer is :connected)
 }
 
 fn measure_loop(plan: Plan, legs: [(Leg, Bool)], gate: Interval) -> List<Measurement> {
+  claim result.size == legs.size and every i, measurement in result { measurement.leg == legs[i].0 }
   claim every measurement in result { is_genuine(measurement, gate, plan.settle) }
 
   tasks.map(legs, ((leg, is_connected)) => measure_leg(plan, leg, is_connected, gate))
 }
 
 fn measure_leg(plan: Plan, leg: Leg, is_connected: Bool, gate: Interval) -> Measurement {
-  claim is_genuine(result, gate, plan.settle)
+  claim result.leg == leg and is_genuine(result, gate, plan.settle)
 
   outcome = if is_connected { measure(plan, leg, gate) } else { unanswered(:switch_failed) }
   Measurement { leg, outcome }

@@ -1,5 +1,5 @@
 // Judges whether the differences around a loop of clocks cancel.
-import ./measurement { Interval, Measurement, Outcome, Reading }
+import ./measurement { Interval, Leg, Measurement, Outcome, Reading }
 
 pub type Tolerance = Int where it >= 0
 
@@ -69,6 +69,15 @@ pub fn judge(readings: [Reading], reference: Str, tolerance_ps: Tolerance) -> Ve
 // One try at a loop: its measurements in order, starting from the reference clock. The gate is the
 // interval that the counters were asked to cover.
 pub data Trial { round: Size, gate: Interval, measurements: List<Measurement> }
+
+// Whether the trial has a leg to the clock, even if its reading was lost.
+pub spec fn Trial.visits(self, clock: Str) -> Bool {
+  any measurement in @measurements { measurement.leg.pair.to == clock }
+}
+
+pub spec fn Trial.has_legs(self, legs: [Leg]) -> Bool {
+  @measurements.size == legs.size and every i, leg in legs { @measurements[i].leg == leg }
+}
 
 pub fn Trial.readings(self) -> List<Reading> {
   claim every reading in result {

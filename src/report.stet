@@ -8,9 +8,8 @@ import ./plan { Plan }
 
 pub data Finding { clock: Text, offset: Offset }
 
-// The trials that have a leg to the clock, even if its reading was lost.
 pub spec fn trials_of(clock: Str, trials: [Trial]) -> [Trial] {
-  trials.filter(trial => any measurement in trial.measurements { measurement.leg.pair.to == clock })
+  trials.filter(trial => trial.visits(clock))
 }
 
 pub fn findings(plan: Plan, trials: [Trial]) -> List<Finding> {

@@ -20,11 +20,13 @@ pub type Assignment { job: Job, team: Team }
   claim @team.all_distinct(counter => counter)
 
 pub type Schedule {
-  plan: read Plan,
+  pub readonly plan: read Plan,
   untried: Deque<Text>,
   repeats: Deque<Job> = Deque(),
   suspects: Suspects = Suspects(),
+  pub readonly recorded: ProofOnly<List<Trial>> = proof_only([]),
 }
+  claim every job in @repeats { job.is_borne_out(@recorded, @plan) }
   claim every job in @repeats { job.clocks.size == 1 or @plan.counters.size >= 6 }
   claim every job in @repeats { are_varied(job.failed_teams, @plan.counters) }
 
@@ -40,6 +42,41 @@ pub spec fn share_no_counter(round: [Assignment]) -> Bool {
 // then in every one of a job's first four teams.
 pub spec fn Schedule.can_record(self, assignment: Assignment) -> Bool {
   are_varied(assignment.job.failed_teams + [assignment.team], @plan.counters)
+    and assignment.job.is_borne_out(@recorded, @plan)
+    and (assignment.team.size > 1 or @plan.counters.size == 1)
+}
+
+// Whether the clock has had a good loop, or one that this counter had no part in.
+pub spec fn got_past(clock: Str, counter: Str, trials: [Trial], plan: Plan) -> Bool {
+  any trial in trials {
+    trial.visits(clock)
+      and (judge(trial.readings(), plan.reference, plan.tolerance_ps) is :good(_)
+        or every measurement in trial.measurements { measurement.leg.counter != counter })
+  }
+}
+
+// Rule 5: with enough counters and repeats, no one counter can have spoiled all of a clock's loops.
+pub spec fn was_tried_enough(clock: Str, trials: [Trial], plan: Plan) -> Bool {
+  plan.counters.size < 3
+    or plan.max_repeats < 3
+    or every counter: Text { got_past(clock, counter, trials, plan) }
+}
+
+pub spec fn Schedule.is_queued(self, clock: Text) -> Bool {
+  @untried.items().has(clock) or any job in @repeats.items() { job.clocks.has(clock) }
+}
+
+pub spec fn Schedule.accounts_for(self, clock: Text) -> Bool {
+  @is_queued(clock) or was_tried_enough(clock, @recorded, @plan)
+}
+
+pub spec fn Assignment.has_clock(self, clock: Text) -> Bool { @job.clocks.has(clock) }
+
+// Whether these legs are on the team's counters, and lead to each of the job's clocks.
+pub spec fn Assignment.is_met_by(self, legs: [Leg]) -> Bool {
+  legs.size == @team.size
+    and every i, leg in legs { leg.counter == @team[i] }
+    and every i, clock in @job.clocks { legs.get(i) is some(leg) and leg.pair.to == clock }
 }
 
 spec fn are_free(team: [Text], busy: Set<Text>) -> Bool {
@@ -47,7 +84,14 @@ spec fn are_free(team: [Text], busy: Set<Text>) -> Bool {
 }
 
 pub fn Assignment.legs(self, reference: Str) -> List<Leg> {
-  claim result.size == @team.size and every i, leg in result { leg.counter == @team[i] }
+  claim @is_met_by(result)
+
+  // The legs make a chain from the reference, and back to it unless there's only one.
+  claim every i, leg in result {
+    leg.pair.from == if i == 0 { reference } else { result[i - 1].pair.to }
+  }
+
+  claim result.size == 1 or result[result.size - 1].pair.to == reference
 
   stops: List<Text> = [reference] + @job.clocks + [reference]
   List.filled_by(@team.size, i => Leg {
@@ -57,6 +101,9 @@ pub fn Assignment.legs(self, reference: Str) -> List<Leg> {
 }
 
 pub fn Schedule.new(plan: Plan) -> Schedule {
+  claim result.plan == plan and result.recorded.is_empty()
+  claim every clock in plan.clocks { result.is_queued(clock) }
+
   var untried = Deque<Text>()
   for clock in plan.clocks { untried.push_back(clock) }
   Schedule { plan, untried }
@@ -67,6 +114,14 @@ pub fn Schedule.next_round(edit self) -> List<Assignment> {
   claim share_no_counter(result)
   claim terminates
   claim every assignment in result { @can_record(assignment) }
+  claim @plan == old @plan and @recorded == old @recorded
+
+  // No clock is forgotten.
+  claim every clock: Text {
+    if (old self).is_queued(clock) {
+      not result.is_empty() and (@is_queued(clock) or any each in result { each.has_clock(clock) })
+    }
+  }
 
   standings = @suspects.rank(@plan.counters)
   var round = List<Assignment>(), busy = Set<Text>()
@@ -78,7 +133,13 @@ pub fn Schedule.next_round(edit self) -> List<Assignment> {
     }
 
     invariant every earlier in round { @can_record(earlier) }
-    invariant @plan == old @plan
+    invariant @plan == old @plan and @recorded == old @recorded
+    invariant if round.is_empty() { busy.is_empty() }
+    invariant every clock: Text {
+      if (old self).is_queued(clock) {
+        @is_queued(clock) or any each in round { each.has_clock(clock) }
+      }
+    }
 
     busy.extend(assignment.team)
     round.push(assignment)
@@ -90,8 +151,14 @@ pub fn Schedule.next_round(edit self) -> List<Assignment> {
 // A triangle checks two clocks on three counters, so it's preferred to a loop of two counters.
 fn Schedule.next_first_try(edit self, standings: [Standing], busy: Set<Text>) -> Assignment? {
   proved require is_permutation(standings.map(standing => standing.counter), @plan.counters)
-  claim @plan == old @plan
+  claim @plan == old @plan and @recorded == old @recorded
   claim if result is some(assignment) { @can_record(assignment) }
+  claim every clock: Text {
+    if (old self).is_queued(clock) {
+      @is_queued(clock) or (result is some(assignment) and assignment.has_clock(clock))
+    }
+  }
+
   claim if result is some(assignment) { are_free(assignment.team, busy) }
 
   if @untried.is_empty() { return none }
@@ -127,8 +194,14 @@ fn Schedule.sound_team(self, standings: [Standing], busy: Set<Text>, size: Int) 
 // A repeat waits for the counters that suit it best, and doesn't settle for those that are free.
 fn Schedule.next_repeat(edit self, standings: [Standing], busy: Set<Text>) -> Assignment? {
   proved require is_permutation(standings.map(standing => standing.counter), @plan.counters)
-  claim @plan == old @plan
+  claim @plan == old @plan and @recorded == old @recorded
   claim if result is some(assignment) { @can_record(assignment) }
+  claim every clock: Text {
+    if (old self).is_queued(clock) {
+      @is_queued(clock) or (result is some(assignment) and assignment.has_clock(clock))
+    }
+  }
+
   claim if result is some(assignment) { are_free(assignment.team, busy) }
 
   job = try @repeats.first()
@@ -196,9 +269,25 @@ fn Job.choose_team(self, ranked: [Text]) -> Team {
 pub fn Schedule.record_round(edit self, round: [Assignment], trials: [Trial]) {
   require trials.size == round.size
   proved require every assignment in round { @can_record(assignment) }
+  proved require every i, trial in trials {
+    round[i].is_met_by(trial.measurements.map(each => each.leg))
+  }
+
+  claim @plan == old @plan and @recorded == old @recorded + trials
+  claim every clock: Text {
+    if (old self).accounts_for(clock) or any each in round { each.has_clock(clock) } {
+      @accounts_for(clock)
+    }
+  }
 
   for i, trial in trials {
     invariant every assignment in round { @can_record(assignment) }
+    invariant @plan == old @plan and @recorded == old @recorded + trials[..i]
+    invariant every clock: Text {
+      if (old self).accounts_for(clock) or any each in round[..i] { each.has_clock(clock) } {
+        @accounts_for(clock)
+      }
+    }
 
     @record(round[i], trial)
   }
@@ -207,8 +296,18 @@ pub fn Schedule.record_round(edit self, round: [Assignment], trials: [Trial]) {
 // Takes note of how a loop went, and queues its repeats if they could do better.
 fn Schedule.record(edit self, assignment: Assignment, trial: Trial) {
   proved require @can_record(assignment)
-  claim @plan == old @plan
+  proved require assignment.is_met_by(trial.measurements.map(each => each.leg))
+  claim @plan == old @plan and @recorded == old @recorded + [trial]
+  claim every other: Assignment {
+    if (old self).can_record(other) { @can_record(other) }
+  }
 
+  claim every clock: Text {
+    if (old self).accounts_for(clock) or assignment.has_clock(clock) { @accounts_for(clock) }
+  }
+
+  proof trial_bears_out_its_team(assignment, trial, @recorded, @plan)
+  @recorded = proof_only(@recorded + [trial])
   verdict = judge(trial.readings(), @plan.reference, @plan.tolerance_ps)
   @suspects.record(trial, verdict)
 

@@ -89,3 +89,41 @@ proof fn fourth_team_spares_the_rest(teams: [Team], next: Team, ranked: [Text]) 
   prove is_spared(ranked[0], teams) and is_spared(ranked[1], teams)
   prove every counter: Text { is_spared(counter, teams) or not next.has(counter) }
 }
+
+// Whether the job's list of failed teams is true to the trials.
+spec fn Job.is_borne_out(self, trials: [Trial], plan: Plan) -> Bool {
+  every clock in @clocks {
+    every counter: Text {
+      if is_spared(counter, @failed_teams) { got_past(clock, counter, trials, plan) }
+    }
+  }
+}
+
+proof fn trial_bears_out_its_team(
+  assignment: Assignment,
+  trial: Trial,
+  earlier: [Trial],
+  plan: Plan,
+) {
+  require assignment.job.is_borne_out(earlier, plan)
+  require assignment.is_met_by(trial.measurements.map(each => each.leg))
+  claim every clock: Text {
+    every counter: Text {
+      if got_past(clock, counter, earlier, plan) {
+        got_past(clock, counter, earlier + [trial], plan)
+      }
+    }
+  }
+
+  claim every clock in assignment.job.clocks {
+    every counter: Text {
+      if is_spared(counter, assignment.job.failed_teams + [assignment.team])
+          or judge(trial.readings(), plan.reference, plan.tolerance_ps) is :good(_) {
+        got_past(clock, counter, earlier + [trial], plan)
+      }
+    }
+  }
+
+  prove every clock in assignment.job.clocks { trial.visits(clock) }
+  prove every each in trial.measurements { assignment.team.has(each.leg.counter) }
+}
