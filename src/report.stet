@@ -47,7 +47,23 @@ fn group_by_clock(trials: [Trial], reference: Str) -> Map<Text, List<Trial>> {
       }
     }
 
-    for clock in Set.of(trial.measurements.map(measurement => measurement.leg.pair.to)) {
+    clocks = Set.of(trial.measurements.map(measurement => measurement.leg.pair.to))
+
+    // These steps, and the invariant below, spare the prover a long search.
+    prove every clock: Text { clocks.has(clock) == trial.visits(clock) }
+    prove every clock: Text {
+      trials_of(clock, trials[..done + 1])
+        == trials_of(clock, trials[..done]) + if clocks.has(clock) { [trial] } else { [] }
+    }
+
+    spec before = by_clock
+    for clock in clocks {
+      invariant every other: Text {
+        is_added = other != reference and clocks.has(other) and not _rest.has(other)
+        (by_clock.get(other) else [])
+          == (before.get(other) else []) + if is_added { [trial] } else { [] }
+      }
+
       if clock != reference { by_clock.get_or_insert(clock, []).push(trial) }
     }
   }

@@ -27,8 +27,9 @@ pub type Schedule {
   pub readonly recorded: ProofOnly<List<Trial>> = proof_only([]),
 }
   claim every job in @repeats { job.is_borne_out(@recorded, @plan) }
-  claim every job in @repeats { job.clocks.size == 1 or @plan.counters.size >= 6 }
   claim every job in @repeats { are_varied(job.failed_teams, @plan.counters) }
+  // A triangle is only repeated whole if there are three other counters.
+  claim every job in @repeats { job.clocks.size == 1 or @plan.counters.size >= 6 }
 
 pub spec fn share_no_counter(round: [Assignment]) -> Bool {
   every j in 0..round.size {
@@ -254,9 +255,7 @@ fn Job.choose_team(self, ranked: [Text]) -> Team {
       every i in 0..j { not is_new_pair(ranked[i], ranked[j], @failed_teams) }
     }
 
-    for done, first in ranked[..at] {
-      invariant every i in 0..done { not is_new_pair(ranked[i], second, @failed_teams) }
-
+    for first in ranked[..at] {
       if not @failed_teams.any(team => team.size == 2 and team.has(first) and team.has(second)) {
         return [first, second]
       }
@@ -280,17 +279,7 @@ pub fn Schedule.record_round(edit self, round: [Assignment], trials: [Trial]) {
     }
   }
 
-  for i, trial in trials {
-    invariant every assignment in round { @can_record(assignment) }
-    invariant @plan == old @plan and @recorded == old @recorded + trials[..i]
-    invariant every clock: Text {
-      if (old self).accounts_for(clock) or any each in round[..i] { each.has_clock(clock) } {
-        @accounts_for(clock)
-      }
-    }
-
-    @record(round[i], trial)
-  }
+  for i, trial in trials { @record(round[i], trial) }
 }
 
 // Takes note of how a loop went, and queues its repeats if they could do better.

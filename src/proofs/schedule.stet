@@ -59,7 +59,10 @@ proof fn next_team_keeps_variety(teams: [Team], next: Team, ranked: [Text], coun
   claim are_varied(teams + [next], counters)
 
   if counters.size >= 3 and teams.size == 2 { third_team_spares_two(teams, next, ranked) }
-  if counters.size >= 3 and teams.size == 3 { fourth_team_spares_the_rest(teams, next, ranked) }
+  if counters.size >= 3 and teams.size == 3 {
+    // Two spared counters are ranked first. If another was in every team, they're a new pair.
+    prove is_spared(ranked[0], teams) and is_spared(ranked[1], teams)
+  }
 }
 
 proof fn third_team_spares_two(teams: [Team], next: Team, ranked: [Text]) {
@@ -67,27 +70,12 @@ proof fn third_team_spares_two(teams: [Team], next: Team, ranked: [Text]) {
   require ranked.all_distinct(counter => counter) and is_best_new_pair(next, ranked, teams)
   claim spare_two(teams + [next], ranked)
 
-  prove every counter in ranked {
-    is_spared(counter, teams + [next]) or (next.has(counter) and teams[1].has(counter))
-  }
-
   if ranked.size == 3 {
     // Three counters make three pairs, so one of them is still new.
     prove is_new_pair(ranked[0], ranked[1], teams)
       or is_new_pair(ranked[0], ranked[2], teams)
       or is_new_pair(ranked[1], ranked[2], teams)
-  } else {
-    prove ranked[3] != ranked[0] and ranked[3] != ranked[1] and ranked[3] != ranked[2]
   }
-}
-
-proof fn fourth_team_spares_the_rest(teams: [Team], next: Team, ranked: [Text]) {
-  require spare_two(teams, ranked) and has_spared_first(ranked, teams)
-  require ranked.all_distinct(counter => counter) and is_best_new_pair(next, ranked, teams)
-  claim every counter: Text { is_spared(counter, teams + [next]) }
-
-  prove is_spared(ranked[0], teams) and is_spared(ranked[1], teams)
-  prove every counter: Text { is_spared(counter, teams) or not next.has(counter) }
 }
 
 // Whether the job's list of failed teams is true to the trials.
