@@ -65,6 +65,18 @@ test "two clocks on three counters, of which one is biased, need a second repeat
   })
 }
 
+test "neither report judges a loop that has a late reading" with scenarios {
+  with_tool(() => {
+    write_file("plan", plan_file.replace(`"gate_ms"`, `"timeout_ms": 6000, "gate_ms"`))
+    write_file("bench", `{"counters": {"c2": {"fault": "late"}}, ` + clocks + "}")
+    output = run_command("plan bench").stdout
+    expect summary(output) == all_checked
+    expect output.contains("Round 1: not judged, since the readings cover different intervals")
+    expect run_command("--json plan bench").stdout
+      .contains(`{"round":1,"verdict":"different_intervals","measurements":`)
+  })
+}
+
 test "it exits with 1 if any clock isn't cross-checked" with scenarios {
   with_tool(() => {
     write_file("bench", `{"clocks": {"B": {"is_dead": true}}}`)
