@@ -8,6 +8,8 @@
 - **Is the deadline a date or a length of time?** It's taken as a length of time from the start.
   Measuring stops then, and the report is printed straight afterward.
 - **Can every switch reach every clock?** It's assumed so, and that all take as long to settle.
+- **Should a plan with too few repeats for rule 5 be refused?** It's accepted, and `max_repeats` is
+  obeyed, even though one faulty counter may then cost a clock.
 
 ## Rules that must always hold
 1. A reading that was taken while its switch was settling is never used.

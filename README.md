@@ -45,6 +45,14 @@ can't be written. After Ctrl-C, SIGTERM or SIGHUP it reports what it has, and en
 | `timeout_ms` | How long an instrument may keep its answer waiting (default 1000) |
 | `max_repeats` | How many times a clock may be measured again (default 5) |
 
+One faulty counter costs no clock if the lab has three counters or more, the clocks work, the other
+counters agree within the tolerance, there's time before the deadline, and `max_repeats` is at least:
+
+| The fault | 3 counters | 4 counters | 5 or more |
+|-|-|-|-|
+| spoils every loop that it's in | 3 | 2 | 1 |
+| comes and goes | 3 | 3 | 3 |
+
 ## The bench
 Everything is optional, and whatever is left out is perfect.
 - `clocks` gives a clock its `offset_ps`, `drift_ps_per_s` and `is_dead`.
@@ -60,13 +68,32 @@ Real instruments would provide the two ports in src/instruments.stet, as src/ben
   cover the same interval. Its sum is exact, and it's good exactly when that's within the tolerance.
 - An offset is cross-checked only when two routes between the clock and the reference share no
   counter, cover the same interval and agree within the tolerance.
-- A clock is always cross-checked if one of the loops found for it is good. Finding a clock's loops
-  is only tested.
 - Whatever one counter says, if the others read true then a cross-checked offset is within the
   tolerance of the truth. Two faulty counters whose errors cancel around a loop can't be detected.
+- Every clock in the plan gets the best status that its loops allow, which are all those with a leg
+  to it. It's cross-checked exactly when one of them is good and passes through it. Otherwise it's
+  unchecked if one of them begins or ends with a route that covers a single interval and avoids every
+  counter of the clock's bad loops, and its offset comes from such a route. Only if there's none is
+  it unavailable.
+- An offset's routes are parts of one loop that this campaign measured, and have that loop's round.
+  Each reading is what its counter answered for that loop's gate. No round's loops are left out, and
+  no usable reading is dropped.
+- The report is made from those loops and statuses. Writing them as text or JSON is only tested.
+- No counter is on two legs in a round, and no switch is asked for any pair but its leg's.
+- With at least three counters and a `max_repeats` of at least 3, a campaign only says that it has
+  finished once each clock has had a good loop or, for every counter, a loop without that counter.
+  That a campaign does finish, and that a loop on sound counters is good, are only tested.
+- The program never panics, whatever the files hold or the instruments answer. That doesn't cover
+  running out of memory or being killed, either of which loses the report.
 
-That no counter has two jobs in a round is checked on every round.
+## What's only tested
+- That one faulty counter costs no clock, from end to end. Steady faults are tried with exactly the
+  repeats in the table above, including in campaigns long enough for a suspicion to lapse, and one
+  repeat fewer is shown to lose a clock. Faults that come and go are generated.
+- Which counters are suspected, and the order of tries and repeats.
+- That measuring stops at the deadline or on a signal, and that a counter's gates in different
+  rounds don't overlap.
+- That the shortest route gives the offset.
+- The reading of the two files, the stand-ins and the exit codes.
 
-The rest is only tested: that repeats go to other counters, that one faulty counter costs no clock
-(under the conditions of rule 5 in NOTES.md), that measuring stops at the deadline, the reading of the two files, and the
-printing of the report. The tests include lost and late calls, and a campaign of 3,000 clocks.
+The tests include lost and late calls, and a campaign of 3,000 clocks.
