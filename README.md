@@ -77,7 +77,7 @@ Real instruments would provide the two ports in src/instruments.stet, as src/ben
   it unavailable.
 - An offset's routes are parts of one loop that this campaign measured, and have that loop's round.
   Each reading is what its counter answered for that loop's gate. No round's loops are left out, and
-  no usable reading is dropped.
+  a loop is judged from all of its usable readings.
 - The report is made from those loops and statuses. Writing them as text or JSON is only tested.
 - No counter is on two legs in a round, and no switch is asked for any pair but its leg's.
 - With at least three counters and a `max_repeats` of at least 3, a campaign only says that it has

@@ -178,6 +178,7 @@ fn measure_loop(plan: Plan, legs: [(Leg, Bool)], gate: Interval) -> List<Measure
 
 fn measure_leg(plan: Plan, leg: Leg, is_connected: Bool, gate: Interval) -> Measurement {
   claim result.leg == leg and is_genuine(result, gate, plan.settle)
+  claim if is_connected { last measure returned outcome and result.outcome == outcome }
 
   outcome = if is_connected { measure(plan, leg, gate) } else { unanswered(:switch_failed) }
   Measurement { leg, outcome }
@@ -193,6 +194,16 @@ fn measure(plan: Plan, leg: Leg, gate: Interval) -> Outcome {
       and reading.difference_ps == sample.difference_ps
       and position.pair == leg.pair
       and position.moved_at + plan.settle <= reading.interval.start
+  }
+
+  // A sample is only discarded if its switch doesn't vouch for it.
+  claim after Counters.measure(_, _) returned :sampled(_) { Switches.position(leg.counter) called }
+  claim every Counters.measure(_, _) returned answer {
+    every Switches.position(_) returned state {
+      if answer is :sampled(sample) and state is :at(position) {
+        result == admit(leg, sample, position, plan.settle)
+      }
+    }
   }
 
   // The switch is asked afterward, so that no move is missed.
