@@ -1,0 +1,52 @@
+#!/usr/bin/env python3
+"""Sends signals while the report is waiting for a slow reader, and checks that all of it arrives."""
+import json
+import os
+import socket
+import subprocess
+import time
+from signal import SIGHUP, SIGINT, SIGTERM
+
+clocks = [f"K{i}" for i in range(1000)]
+counters = [f"c{i}" for i in range(1500)]
+for name, gate_ms in (("quick.json", 1), ("slow.json", 50_000)):
+    with open(name, "w") as file:
+        json.dump({"reference": "REF", "clocks": clocks, "counters": counters, "tolerance_ps": 0,
+                   "settle_ms": 0, "gate_ms": gate_ms, "deadline_ms": 60_000}, file)
+with open("bench.json", "w") as file:
+    file.write("{}")
+
+
+def start(plan, interruption=None):
+    """Returns the program and its output, once it has begun a report that it has no room to end."""
+    ours, theirs = socket.socketpair()
+    theirs.setsockopt(socket.SOL_SOCKET, socket.SO_SNDBUF, 4096)
+    ours.settimeout(40)
+    command = [os.environ["PROGRAM"], "--json", plan, "bench.json"]
+    process = subprocess.Popen(command, stdout=theirs)
+    theirs.close()
+    if interruption:
+        time.sleep(2)
+        process.send_signal(interruption)
+    ours.recv(1, socket.MSG_PEEK)
+    return process, ours
+
+
+def check(plan, interruption, late_signal):
+    process, output = start(plan, interruption)
+    process.send_signal(late_signal)
+    time.sleep(0.5)
+    written = output.makefile("rb").read()
+    case = (plan, interruption, late_signal)
+    assert written.endswith(b"\n"), f"the report was cut short: {case}"
+    report = json.loads(written)
+    assert [entry["clock"] for entry in report["clocks"]] == clocks, case
+    assert report["ending"] == ("interrupted" if interruption else "finished"), case
+
+    # Of two signals, it ends by the stronger.
+    strongest = next(each for each in (SIGTERM, SIGINT, SIGHUP) if each in case)
+    assert process.wait(10) == -strongest, case
+
+
+check("quick.json", None, SIGTERM)
+check("slow.json", SIGTERM, SIGHUP)
