@@ -18,6 +18,9 @@ import ./json_report
 import ./plan { Plan }
 import ./report
 
+// Signals are caught from before the campaign begins until its report has been written.
+claim before io.write_stdout(_) inside sockets.until_signal { campaign.run returned _ }
+
 // How long the campaign has to stop after a signal.
 const grace = 5s
 

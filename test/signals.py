@@ -5,8 +5,10 @@ import os
 import socket
 import subprocess
 import time
+from concurrent.futures import ThreadPoolExecutor
 from signal import SIGHUP, SIGINT, SIGTERM
 
+signals = (SIGTERM, SIGINT, SIGHUP)  # strongest first
 clocks = [f"K{i}" for i in range(1000)]
 counters = [f"c{i}" for i in range(1500)]
 for name, gate_ms in (("quick.json", 1), ("slow.json", 50_000)):
@@ -32,10 +34,10 @@ def start(plan, interruption=None):
     return process, ours
 
 
-def check(plan, interruption, late_signal):
+def check_report_arrives(plan, interruption, late_signal):
     process, output = start(plan, interruption)
     process.send_signal(late_signal)
-    time.sleep(0.5)
+    time.sleep(6)  # Stet usually gives a program only 5 s after a signal.
     written = output.makefile("rb").read()
     case = (plan, interruption, late_signal)
     assert written.endswith(b"\n"), f"the report was cut short: {case}"
@@ -43,10 +45,19 @@ def check(plan, interruption, late_signal):
     assert [entry["clock"] for entry in report["clocks"]] == clocks, case
     assert report["ending"] == ("interrupted" if interruption else "finished"), case
 
-    # Of two signals, it ends by the stronger.
-    strongest = next(each for each in (SIGTERM, SIGINT, SIGHUP) if each in case)
+    strongest = next(each for each in signals if each in case)
     assert process.wait(10) == -strongest, case
 
 
-check("quick.json", None, SIGTERM)
-check("slow.json", SIGTERM, SIGHUP)
+def check_ctrl_c_gives_up(interruption):
+    process, _unread = start("slow.json", interruption)
+    time.sleep(0.5)
+    process.send_signal(SIGINT)
+    assert process.wait(10) == -SIGINT, interruption
+
+
+cases = [("quick.json", None, late) for late in signals]
+cases += [("slow.json", first, late) for first in signals for late in (SIGTERM, SIGHUP)]
+with ThreadPoolExecutor(len(cases)) as pool:
+    list(pool.map(lambda case: check_report_arrives(*case), cases))
+    list(pool.map(check_ctrl_c_gives_up, signals))
