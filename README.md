@@ -33,6 +33,7 @@ the start of the campaign. In JSON, picoseconds are in quotes, so that no reader
 
 It exits with 0 if every clock is cross-checked, 1 if any isn't, 2 for bad input, and 3 if the report
 can't be written. After Ctrl-C, SIGTERM or SIGHUP it reports what it has, and ends by that signal.
+It waits until all of the report has been read, unless you follow the signal with Ctrl-C.
 
 ## The plan
 | Field | Meaning |

@@ -11,6 +11,7 @@ import io
 import json { Json }
 import sockets
 import system
+import tasks
 import ./bench { Bench, Contacts, Relays, StandIns }
 import ./campaign { Campaign }
 import ./instruments { Counters, Switches, Timebase }
@@ -21,8 +22,8 @@ import ./report
 // Signals are caught from before the campaign begins until its report has been written.
 claim before io.write_stdout(_) inside sockets.until_signal { campaign.run returned _ }
 
-// How long the campaign has to stop after a signal.
-const grace = 5s
+// The exit code if the report can't be written.
+const report_lost: u8 = 3
 
 // Compares clocks with a reference on several counters at once, and checks the results around
 // loops.
@@ -64,6 +65,23 @@ fn report_error(exit_code: u8, message: Str) -> u8 {
   io.report(exit_code, "clockcomp: {system.unquoted_line(message)}")
 }
 
+// Returns the exit code.
+fn measure_and_report(plan: Plan, bench: Bench, is_json: Bool) -> u8 {
+  measured = run_on_stand_ins(plan, bench)
+  findings = report.findings(plan, measured.trials)
+  output = if is_json {
+    json_report.text(plan, measured, findings)
+  } else {
+    report.text(plan, measured, findings)
+  }
+
+  tasks.uncanceled(forever, () => io.write_stdout(output)) catch e {
+    return report_error(report_lost, "the report was lost: {e}")
+  }
+
+  if findings.all(finding => finding.offset is :cross_checked(_, _)) { 0 } else { 1 }
+}
+
 fn main() -> u8 {
   // A campaign is always followed by its report, which is made from the trials that it measured.
   claim after campaign.run(_, _) returned _ { io.write_stdout called }
@@ -77,18 +95,12 @@ fn main() -> u8 {
 
   options = cli.read<Options>("clockcomp") catch e { return cli.report(e) }
   (plan, bench) = read_inputs(options) catch e { return report_error(2, e.message) }
-  (measured, received) =
-    sockets.until_signal([:int, :term, :hup], grace, () => run_on_stand_ins(plan, bench))
 
-  findings = report.findings(plan, measured.trials)
-  output = if options.is_json {
-    json_report.text(plan, measured, findings)
-  } else {
-    report.text(plan, measured, findings)
-  }
+  // A signal stops the measuring, but sets no limit on how long the report's reader may take.
+  (exit_code, received) = sockets.until_signal([:int, :term, :hup], forever, () => {
+    measure_and_report(plan, bench, options.is_json)
+  })
 
-  io.write_stdout(output) catch e { return report_error(3, "the report was lost: {e}") }
-
-  if received is some(signal) { Signals.exit_with_signal(signal) }
-  if findings.all(finding => finding.offset is :cross_checked(_, _)) { 0 } else { 1 }
+  if exit_code != report_lost and received is some(signal) { Signals.exit_with_signal(signal) }
+  exit_code
 }
