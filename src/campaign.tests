@@ -98,6 +98,15 @@ test "a dead clock is unavailable, and the clock that shared its loop is still c
   expect campaign.has_true_offset(plan, "K2") and campaign.ending == :finished
 }
 
+test "a loop that a dead clock spoiled doesn't count as a try without the faulty counter" {
+  plan = Plan { ..plan_for(14, 4), max_repeats: 3 }
+  var bench = bench_for(plan, [("c1", CounterModel { fault: :bouncing_switch })])
+
+  // The dead clocks' repeats hold up K13's for so long that c1's suspicion lapses before each one.
+  for n in [1, 2, 3, 4, 6, 7, 8, 9, 10, 14] { bench.clocks["K{n}"] = ClockModel { is_dead: true } }
+  expect run_on(plan, bench).has_true_offset(plan, "K13")
+}
+
 test "a round isn't begun unless it can end before the deadline" {
   sim.set_max_delay(0ms)
   plan = Plan { ..plan_for(4, 3), deadline: 23s }
