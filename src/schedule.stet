@@ -47,16 +47,18 @@ pub spec fn Schedule.can_record(self, assignment: Assignment) -> Bool {
     and (assignment.team.size > 1 or @plan.counters.size == 1)
 }
 
-// Whether the clock has had a good loop, or one that this counter had no part in.
+// Whether the clock has had a good loop, or one alone with the reference that this counter had no
+// part in. A triangle that failed doesn't count, since its other clock may have been the cause.
 pub spec fn got_past(clock: Str, counter: Str, trials: [Trial], plan: Plan) -> Bool {
   any trial in trials {
     trial.visits(clock)
       and (judge(trial.readings(), plan.reference, plan.tolerance_ps) is :good(_)
-        or every measurement in trial.measurements { measurement.leg.counter != counter })
+        or (trial.measurements.size == 2
+          and every measurement in trial.measurements { measurement.leg.counter != counter }))
   }
 }
 
-// Rule 5: with enough counters and repeats, no one counter can have spoiled all of a clock's loops.
+// Rule 5: with enough counters and repeats, no one counter can cost a working clock its check.
 pub spec fn was_tried_enough(clock: Str, trials: [Trial], plan: Plan) -> Bool {
   plan.counters.size < 3
     or plan.max_repeats < 3

@@ -94,11 +94,13 @@ type Cycle = List<Behavior> where it.size > 0
 type ClockCount = Int where 1 <= it <= 40
 type CounterCount = Int where 3 <= it <= 7
 
-test "whatever one counter does from round to round, three repeats check every clock" (
+test "whatever one counter does from round to round, three repeats check every working clock" (
   clock_count: ClockCount,
   counter_count: CounterCount,
   cycle: Cycle,
+  dead_numbers: List<ClockCount>,
 ) {
+  dead = dead_numbers.map(n => "K{n}")
   plan = Plan { ..plan_for(clock_count, counter_count), max_repeats: 3 }
   faulty = plan.counters[Sim.below(counter_count)]
   var schedule = Schedule(plan), trials = List<Trial>()
@@ -118,11 +120,19 @@ test "whatever one counter does from round to round, three repeats check every c
         }
       }
 
+      for at, leg in legs {
+        if dead.has(leg.pair.from) or dead.has(leg.pair.to) {
+          played.measurements[at].outcome = :lost(:no_signal)
+        }
+      }
+
       schedule.record(assignment, played)
       trials.push(played)
     }
   }
 
   expect schedule.next_round().is_empty()
-  expect report.findings(plan, trials).all(finding => finding.offset is :cross_checked(_, _))
+  for finding in report.findings(plan, trials) {
+    expect (finding.offset is :cross_checked(_, _)) == not dead.has(finding.clock)
+  }
 }
