@@ -18,9 +18,9 @@
 4. An offset is called cross-checked only when two routes that share no measurement agree within
    the tolerance.
 5. A bad loop is repeated on other counters, so one faulty counter doesn't cost me a clock. That needs
-   three counters or more, working clocks, other counters that agree within the tolerance, time
-   before the deadline, and a `max_repeats` of at least 3. If the fault spoils every loop that it's
-   in, 2 is enough with four counters, and 1 with more.
+   three counters or more, that clock and the reference to work, other counters that agree within the
+   tolerance, time before the deadline, and a `max_repeats` of at least 3. If every clock works and
+   the fault spoils every loop that it's in, 2 is enough with four counters, and 1 with more.
 6. No counter is asked to measure two pairs at once.
 7. Measuring stops by the deadline and I get a report on every clock, whatever the instruments do.
 
@@ -34,7 +34,8 @@
 - A bad loop is repeated whole once, if the lab has twice as many counters as it used. Otherwise its
   clocks are repeated alone.
 - A repeat avoids counters that are known to be faulty, and then prefers those that have failed it
-  least. From the third repeat on, it first avoids any that has been in every one of its loops.
+  least. From the third repeat on, it first avoids any that has been in every loop that the clock
+  has had alone.
 - A clock isn't repeated on two counters that have failed it as a pair until it has tried every two,
   even faulty ones. With only two counters, it has to use the same ones.
 - A counter stops being suspected when it's in a good loop, or after ten rounds.

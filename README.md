@@ -46,13 +46,14 @@ It waits until all of the report has been read, unless you follow the signal wit
 | `timeout_ms` | How long an instrument may keep its answer waiting (default 1000) |
 | `max_repeats` | How many times a clock may be measured again (default 5) |
 
-One faulty counter costs no clock if the lab has three counters or more, the clocks work, the other
-counters agree within the tolerance, there's time before the deadline, and `max_repeats` is at least:
+One faulty counter costs no working clock if the lab has three counters or more, the reference works,
+the other counters agree within the tolerance, there's time before the deadline, and `max_repeats` is
+at least:
 
 | The fault | 3 counters | 4 counters | 5 or more |
 |-|-|-|-|
-| spoils every loop that it's in | 3 | 2 | 1 |
-| comes and goes | 3 | 3 | 3 |
+| spoils every loop that it's in, and no clock is dead | 3 | 2 | 1 |
+| comes and goes, or some clocks are dead | 3 | 3 | 3 |
 
 ## The bench
 Everything is optional, and whatever is left out is perfect.
@@ -82,15 +83,16 @@ Real instruments would provide the two ports in src/instruments.stet, as src/ben
 - The report is made from those loops and statuses. Writing them as text or JSON is only tested.
 - No counter is on two legs in a round, and no switch is asked for any pair but its leg's.
 - With at least three counters and a `max_repeats` of at least 3, a campaign only says that it has
-  finished once each clock has had a good loop or, for every counter, a loop without that counter.
-  That a campaign does finish, and that a loop on sound counters is good, are only tested.
+  finished once each clock has had a good loop or, for every counter, a loop without that counter
+  that it shared with no other clock. That a campaign does finish, and that a loop on sound counters
+  is good, are only tested.
 - The program never panics, whatever the files hold or the instruments answer. That doesn't cover
   running out of memory or being killed, either of which loses the report.
 
 ## What's only tested
 - That one faulty counter costs no clock, from end to end. Steady faults are tried with exactly the
   repeats in the table above, including in campaigns long enough for a suspicion to lapse, and one
-  repeat fewer is shown to lose a clock. Faults that come and go are generated.
+  repeat fewer is shown to lose a clock. Faults that come and go, and dead clocks, are generated.
 - Which counters are suspected, and the order of tries and repeats.
 - That measuring stops at the deadline or on a signal, and that a counter's gates in different
   rounds don't overlap.

@@ -39,8 +39,8 @@ pub spec fn share_no_counter(round: [Assignment]) -> Bool {
   }
 }
 
-// Whether this schedule could have made the assignment. With three counters or more, no counter is
-// then in every one of a job's first four teams.
+// Whether this schedule could have made the assignment. With three counters or more, each counter
+// is then left out of a pair among a job's first four teams.
 pub spec fn Schedule.can_record(self, assignment: Assignment) -> Bool {
   are_varied(assignment.job.failed_teams + [assignment.team], @plan.counters)
     and assignment.job.is_borne_out(@recorded, @plan)
@@ -233,10 +233,11 @@ fn Job.rank(self, standings: [Standing], busy: Set<Text>) -> List<Text> {
   ranked.map(standing => standing.counter)
 }
 
-// Whether the counter was in each of three or more failed loops. That outweighs its standing, since
-// a fault that comes and goes can clear itself in a good loop, and leave sound counters blamed.
+// Whether, after three or more failed loops, the counter was in each that the clock had alone. That
+// outweighs its standing, since a suspicion can lapse, and a fault that comes and goes can clear
+// itself in a good loop and leave sound counters blamed.
 fn Job.keeps_failing_on(self, counter: Str) -> Bool {
-  @failed_teams.size >= 3 and @failed_teams.all(team => team.has(counter))
+  @failed_teams.size >= 3 and @failed_teams.all(team => team.size != 2 or team.has(counter))
 }
 
 fn Job.failures_on(self, counter: Str) -> Int { @failed_teams.count(team => team.has(counter)) }

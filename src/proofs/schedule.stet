@@ -1,8 +1,9 @@
 // Why three repeats get a clock away from any one counter, whatever the suspects' standings are.
 part of schedule
 
+// Whether the counter was left out of a team of two, which measures one clock alone.
 spec fn is_spared(counter: Str, teams: [Team]) -> Bool {
-  any team in teams { not team.has(counter) }
+  any team in teams { team.size == 2 and not team.has(counter) }
 }
 
 // How far a job's teams have got toward leaving out every counter. After three teams, there are two
@@ -60,7 +61,7 @@ proof fn next_team_keeps_variety(teams: [Team], next: Team, ranked: [Text], coun
 
   if counters.size >= 3 and teams.size == 2 { third_team_spares_two(teams, next, ranked) }
   if counters.size >= 3 and teams.size == 3 {
-    // Two spared counters are ranked first. If another was in every team, they're a new pair.
+    // Two spared counters are ranked first. If another wasn't spared, they're a new pair.
     prove is_spared(ranked[0], teams) and is_spared(ranked[1], teams)
   }
 }
