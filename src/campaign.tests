@@ -125,6 +125,13 @@ test "a silent counter can't hold the campaign past its deadline, or lose the ot
   expect campaign.offset(plan, "K1") is :unchecked(_)
 }
 
+test "a sound counter isn't given up on before its gate has closed, however short the timeout" {
+  sim.set_max_delay(0ms)
+  plan = Plan { ..plan_for(4, 3), settle: 200.1ms, timeout: 500us }
+  campaign = run_on(plan, bench_for(plan))
+  expect campaign.trials.map(trial => trial.readings().size) == [3, 3]
+}
+
 test "whichever calls are lost or late, every reading that's used is true, and it ends on time" {
   plan = Plan { ..plan_for(4, 5), deadline: 1m }
   campaign = simulate(() => run_on(plan, bench_for(plan)))
