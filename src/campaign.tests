@@ -132,6 +132,24 @@ test "a sound counter isn't given up on before its gate has closed, however shor
   expect campaign.trials.map(trial => trial.readings().size) == [3, 3]
 }
 
+type Micros = Int where 1 <= it <= 200_000
+type Millis = Int where 1 <= it <= 200
+
+test "a late counter's answer is kept exactly when it comes within the timeout" (
+  settle_us: Micros,
+  lateness_ms: Millis,
+  spare_us: Micros,
+) {
+  sim.set_max_delay(0ms)
+
+  // In a test, a stand-in can only answer at a whole millisecond.
+  lateness = lateness_ms * 1ms
+  timeout = each(lateness + spare_us * 1us, lateness - 1us)
+  plan = Plan { ..plan_for(1, 1), settle: settle_us * 1us, gate: lateness * 2, timeout }
+  campaign = run_on(plan, bench_for(plan, [("c1", CounterModel { fault: :late })]))
+  expect (campaign.trials[0].measurements[0].outcome is :usable(_)) == (lateness < timeout)
+}
+
 test "whichever calls are lost or late, every reading that's used is true, and it ends on time" {
   plan = Plan { ..plan_for(4, 5), deadline: 1m }
   campaign = simulate(() => run_on(plan, bench_for(plan)))
