@@ -149,7 +149,7 @@ fn run_round(plan: Plan, timebase: Timebase, round: Size, loops: [List<Leg>]) ->
   trials = tasks.map(connections, legs => Trial {
     round,
     gate,
-    measurements: measure_loop(plan, legs, gate),
+    measurements: measure_loop(plan, timebase, legs, gate),
   })
 
   // A round takes its time even if every call failed at once. Otherwise a brief outage could use up
@@ -169,22 +169,38 @@ fn connect(plan: Plan, leg: Leg) -> (Leg, Bool) {
   (leg, answer is :connected)
 }
 
-fn measure_loop(plan: Plan, legs: [(Leg, Bool)], gate: Interval) -> List<Measurement> {
+fn measure_loop(
+  plan: Plan,
+  timebase: Timebase,
+  legs: [(Leg, Bool)],
+  gate: Interval,
+) -> List<Measurement> {
   claim result.size == legs.size and every i, measurement in result { measurement.leg == legs[i].0 }
   claim every measurement in result { is_genuine(measurement, gate, plan.settle) }
 
-  tasks.map(legs, ((leg, is_connected)) => measure_leg(plan, leg, is_connected, gate))
+  tasks.map(legs, ((leg, is_connected)) => measure_leg(plan, timebase, leg, is_connected, gate))
 }
 
-fn measure_leg(plan: Plan, leg: Leg, is_connected: Bool, gate: Interval) -> Measurement {
+fn measure_leg(
+  plan: Plan,
+  timebase: Timebase,
+  leg: Leg,
+  is_connected: Bool,
+  gate: Interval,
+) -> Measurement {
   claim result.leg == leg and is_genuine(result, gate, plan.settle)
   claim if is_connected { last measure returned outcome and result.outcome == outcome }
 
-  outcome = if is_connected { measure(plan, leg, gate) } else { unanswered(:switch_failed) }
+  outcome = if is_connected {
+    measure(plan, timebase, leg, gate)
+  } else {
+    unanswered(:switch_failed)
+  }
+
   Measurement { leg, outcome }
 }
 
-fn measure(plan: Plan, leg: Leg, gate: Interval) -> Outcome {
+fn measure(plan: Plan, timebase: Timebase, leg: Leg, gate: Interval) -> Outcome {
   // A reading is this counter's own answer, and its switch had settled by then.
   claim if result is :usable(reading) {
     last Counters.measure(leg.counter, gate) returned :sampled(sample)
@@ -209,7 +225,7 @@ fn measure(plan: Plan, leg: Leg, gate: Interval) -> Outcome {
   // The switch is asked afterward, so that no move is missed.
   claim before Counters.measure(_, _) { Switches.position never called }
 
-  time_limit = max(plan.settle, arming_time) + plan.gate + plan.timeout
+  time_limit = gate.end + plan.timeout - timebase.now()
   sample = match tasks.limit_waits(time_limit, () => Counters.measure(leg.counter, gate)) {
     :sampled(answer) => answer
     :no_signal => return :lost(:no_signal)

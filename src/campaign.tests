@@ -179,11 +179,11 @@ test "a sample is lost unless the counter and its switch both vouch for it" {
   leg = Leg { counter: "c1", pair: Pair { from: "REF", to: "K1" } }
   gate = Interval { start: 2s, end: 12s }
   Counters.measure.answer_next(:out_of_range)
-  expect measure(plan, leg, gate) is :lost(:out_of_range)
+  expect measure(plan, Timebase.start(), leg, gate) is :lost(:out_of_range)
 
   Counters.measure.answer_next(:sampled(Sample { interval: gate, difference_ps: 1 }))
   Switches.position.answer_next(:disconnected)
-  expect measure(plan, leg, gate) is :lost(:wrong_pair)
+  expect measure(plan, Timebase.start(), leg, gate) is :lost(:wrong_pair)
 }
 
 type ClockCount = Int where 1 <= it <= 9
