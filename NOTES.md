@@ -1,6 +1,18 @@
 # Notes
 
 ## Open questions
+- **Should a good loop count if its counters have been in bad ones?** It does, as the spec says, and it
+  clears them. So with four counters, of which c1 is 400 ps high and c4 400 ps low, 28 of 30 clocks
+  are cross-checked at an offset that's 400 ps out. Asking for a second good loop on other counters
+  would catch more of those, and take longer.
+- **May a repeat use the same two counters, if all the rest are known to be faulty?** It tries the
+  faulty ones first, since the spec says "other counters". Two noisy counters that check all of 60
+  clocks on their own lose about 25 of them if the plan also lists three with jammed switches.
+- **Should an unchecked offset avoid counters that failed elsewhere?** It only avoids those of its own
+  clock's bad loops. So it can come from a counter that spoiled other clocks' loops, or from a late
+  one when another was on time.
+- **Should a round go on without a silent counter?** It waits out `timeout_ms`, and no other counter
+  starts anything new meanwhile. So a timeout as long as the deadline can cost every later clock.
 - **What is an offset whose routes disagree to the end?** The spec has no status for it. It's
   reported as unavailable, with the readings as evidence, since choosing one would be a guess.
 - **Must the two routes also use different counters?** The spec only says that they share no
@@ -22,7 +34,8 @@
    tolerance, time before the deadline, and a `max_repeats` of at least 3. If every clock works and
    the fault spoils every loop that it's in, 2 is enough with four counters, and 1 with more.
 6. No counter is asked to measure two pairs at once.
-7. Measuring stops by the deadline and I get a report on every clock, whatever the instruments do.
+7. Measuring stops by the deadline and I get a report on every clock, whatever the instruments do. A
+   signal stops the measuring, and never the report, unless it's a Ctrl-C after an earlier signal.
 
 ## Other rules
 - The tolerance is inclusive, and is the same for a loop of two readings or three.
@@ -42,4 +55,5 @@
 - With one counter nothing can be cross-checked, and a clock is only repeated if it has no reading.
 - A round isn't begun unless its gate can close before the deadline, and it lasts until then even if
   every instrument fails at once.
+- A counter's `timeout_ms` is counted from the close of its gate.
 - A name in the bench that isn't in the plan is refused, and so is an unknown field in either file.

@@ -64,23 +64,27 @@ Everything is optional, and whatever is left out is perfect.
 Real instruments would provide the two ports in src/instruments.stet, as src/bench.stet does.
 
 ## What's proved
-- A counter's answer becomes a reading exactly when its switch, asked afterward, says that it was on
-  the right pair and had settled before the reading began. The instruments' times are trusted.
+- A counter's answer, if it comes in time, becomes a reading exactly when its switch, asked afterward,
+  says that it was on the right pair and had settled before the reading began. The instruments' times
+  are trusted.
 - A loop is judged exactly when it's complete, has a different counter on each leg, and its readings
   cover the same interval. Its sum is exact, and it's good exactly when that's within the tolerance.
 - An offset is cross-checked only when two routes between the clock and the reference share no
   counter, cover the same interval and agree within the tolerance.
-- Whatever one counter says, if the others read true then a cross-checked offset is within the
-  tolerance of the truth. Two faulty counters whose errors cancel around a loop can't be detected.
+- Whatever one counter says, if the others are exactly right then a cross-checked offset is within
+  the tolerance of the truth. Their noise can add to that. Two faulty counters whose errors cancel make
+  a good loop, and its wrong offsets are called cross-checked.
 - Every clock in the plan gets the best status that its loops allow, which are all those with a leg
   to it. It's cross-checked exactly when one of them is good and passes through it. Otherwise it's
   unchecked if one of them begins or ends with a route that covers a single interval and avoids every
   counter of the clock's bad loops, and its offset comes from such a route. Only if there's none is
-  it unavailable.
+  it unavailable. An unchecked offset may still come from a faulty counter.
 - An offset's routes are parts of one loop that this campaign measured, and have that loop's round.
   Each reading is what its counter answered for that loop's gate. No round's loops are left out, and
   a loop is judged from all of its usable readings.
 - The report is made from those loops and statuses. Writing them as text or JSON is only tested.
+- Signals are caught from before the campaign begins until its report has been written. Which
+  signals, and what they then do, is only tested.
 - No counter is on two legs in a round, and no switch is asked for any pair but its leg's.
 - With at least three counters and a `max_repeats` of at least 3, a campaign only says that it has
   finished once each clock has had a good loop or, for every counter, a loop without that counter
@@ -96,6 +100,7 @@ Real instruments would provide the two ports in src/instruments.stet, as src/ben
 - Which counters are suspected, and the order of tries and repeats.
 - That measuring stops at the deadline or on a signal, and that a counter's gates in different
   rounds don't overlap.
+- How long an instrument is given to answer.
 - That the shortest route gives the offset.
 - The reading of the two files, the stand-ins and the exit codes.
 
