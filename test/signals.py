@@ -6,9 +6,12 @@ import socket
 import subprocess
 import time
 from concurrent.futures import ThreadPoolExecutor
-from signal import SIGHUP, SIGINT, SIGTERM
+from signal import SIG_DFL, SIGHUP, SIGINT, SIGTERM, signal
 
 signals = (SIGTERM, SIGINT, SIGHUP)  # strongest first
+for each in signals:
+    signal(each, SIG_DFL)  # If this script ignored one, as under nohup, so would the program.
+
 clocks = [f"K{i}" for i in range(1000)]
 counters = [f"c{i}" for i in range(1500)]
 for name, gate_ms in (("quick.json", 1), ("slow.json", 50_000)):
