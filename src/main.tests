@@ -139,3 +139,94 @@ test "the most extreme bench still gets a report on every clock" with scenarios 
       == ["A unavailable no", "B unchecked {least}", "C cross-checked 0"]
   })
 }
+
+// Writes a plan for counters c1, c2, …, with a tolerance of 30 ps.
+fn write_plan(names: [Str], counter_count: Size, max_repeats: Int) {
+  clock_list = names.map(name => json.quote(name)).join(", ")
+  counter_list = List.filled_by(counter_count, i => json.quote("c{i + 1}")).join(", ")
+  write_file(
+    "plan",
+    """
+      \{"reference": "R", "clocks": [{clock_list}], "counters": [{counter_list}], "tolerance_ps": 30,
+      "settle_ms": 5, "gate_ms": 10, "deadline_ms": 9000, "timeout_ms": 100,
+      "max_repeats": {max_repeats}}
+      """,
+  )
+}
+
+// The rows of the report's table, without their intervals or padding.
+fn findings_in(output: Str) -> List<Text> {
+  rows = output.split_text("\n\n").get(1) else panic("the report has no table")
+  rows.lines()[1..].map(row => {
+    row.words().filter(word => word != "to" and not word.ends_with("ms")).join(" ")
+  })
+}
+
+test "no offset comes from a counter that spoiled every judged loop it was in" with scenarios {
+  with_tool(() => {
+    write_plan(["A", "B", "C", "D", "E", "F", "G", "H", "I"], 4, max_repeats: 0)
+    write_file("bench", `{"counters": {"c1": {"bias_ps": 400}, "c4": {"fault": "jammed_switch"}}}`)
+    run = run_command("plan bench")
+    expect findings_in(run.stdout) == [
+      "A unavailable the routes disagree",
+      "B unavailable the routes disagree",
+      "C unavailable its routes use a counter in doubt",
+      "D unchecked 0 ps round 2 by c2 alone",
+      "E unavailable the routes disagree",
+      "F unavailable the routes disagree",
+      "G cross-checked 0 ps round 5 by c2, against 0 ps by c3",
+      "H cross-checked 0 ps round 6 by c2, against 0 ps by c3",
+      "I cross-checked 0 ps round 7 by c2, against 0 ps by c3",
+    ]
+
+    json_run = run_command("--json plan bench")
+    expect json.parse(json_run.stdout).at("clocks").item(2).json()
+      == `{"clock":"C","status":"unavailable","reason":"counter_in_doubt","routes":[]}`
+    expect run.exit_code == 1 and json_run.exit_code == 1
+  })
+}
+
+test "a sound counter is in doubt too, if its only judged loop is a later bad one" with scenarios {
+  with_tool(() => {
+    write_plan(["A", "B", "C", "D"], 3, max_repeats: 0)
+    write_file(
+      "bench",
+      `{"clocks": {"B": {"is_dead": true}}, "counters": {"c2": {"bias_ps": 400}}}`,
+    )
+    run = run_command("plan bench")
+    expect findings_in(run.stdout) == [
+      "A unavailable its routes use a counter in doubt",
+      "B unavailable no usable route",
+      "C unavailable the routes disagree",
+      "D unavailable the routes disagree",
+    ]
+
+    expect run.exit_code == 1
+  })
+}
+
+test "a good loop takes a counter out of doubt" with scenarios {
+  with_tool(() => {
+    write_plan(["A", "B", "C", "D", "E", "F"], 3, max_repeats: 0)
+    write_file(
+      "bench",
+      `{"clocks": {"B": {"is_dead": true}}, "counters": {"c3": {"bias_ps": 400}}}`,
+    )
+    run = run_command("plan bench")
+    expect findings_in(run.stdout)[0] == "A unchecked 0 ps round 1 by c1 alone"
+    expect run.exit_code == 1 and run.stdout.contains("Round 2: BAD loop")
+  })
+}
+
+test "a faulty counter that was in no bad loop still gives an unchecked offset" with scenarios {
+  with_tool(() => {
+    write_plan(["A", "B"], 3, max_repeats: 0)
+    write_file(
+      "bench",
+      `{"clocks": {"B": {"is_dead": true}}, "counters": {"c1": {"bias_ps": 400}}}`,
+    )
+    run = run_command("plan bench")
+    expect findings_in(run.stdout)[0] == "A unchecked +400 ps round 1 by c1 alone"
+    expect run.exit_code == 1
+  })
+}
