@@ -88,6 +88,29 @@ pub spec fn was_in_bad_loop(
   }
 }
 
+pub spec fn was_in_good_loop(
+  counter: Str,
+  trials: [Trial],
+  reference: Str,
+  tolerance_ps: Tolerance,
+) -> Bool {
+  any trial in trials {
+    judge(trial.readings(), reference, tolerance_ps) is :good(_)
+      and any reading in trial.readings() { reading.leg.counter == counter }
+  }
+}
+
+// `trials` are those of the whole campaign.
+pub spec fn is_in_doubt(
+  counter: Str,
+  trials: [Trial],
+  reference: Str,
+  tolerance_ps: Tolerance,
+) -> Bool {
+  was_in_bad_loop(counter, trials, reference, tolerance_ps)
+    and not was_in_good_loop(counter, trials, reference, tolerance_ps)
+}
+
 pub spec fn is_disputed(
   route: Route,
   trials: [Trial],

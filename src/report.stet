@@ -21,6 +21,15 @@ pub fn findings(plan: Plan, trials: [Trial]) -> List<Finding> {
     }
   }
 
+  // No unchecked offset comes from a counter that was in any clock's bad loop and in no good one.
+  claim every finding in result {
+    if finding.offset is :unchecked(route) {
+      every reading in route.readings {
+        not offsets.is_in_doubt(reading.leg.counter, trials, plan.reference, plan.tolerance_ps)
+      }
+    }
+  }
+
   // Every status and offset follows from all of that clock's trials, and from nothing else.
   claim every finding in result {
     own = trials_of(finding.clock, trials)
