@@ -8,9 +8,6 @@
 - **May a repeat use the same two counters, if all the rest are known to be faulty?** It tries the
   faulty ones first, since the spec says "other counters". Two noisy counters that check all of 60
   clocks on their own lose about 25 of them if the plan also lists three with jammed switches.
-- **Should an unchecked offset avoid counters that failed elsewhere?** It only avoids those of its own
-  clock's bad loops. So it can come from a counter that spoiled other clocks' loops, or from a late
-  one when another was on time.
 - **Should a round go on without a silent counter?** It waits out `timeout_ms`, and no other counter
   starts anything new meanwhile. So a timeout as long as the deadline can cost every later clock.
 - **What is an offset whose routes disagree to the end?** The spec has no status for it. It's
@@ -36,11 +33,14 @@
 6. No counter is asked to measure two pairs at once.
 7. Measuring stops by the deadline and I get a report on every clock, whatever the instruments do. A
    signal stops the measuring, and never the report, unless it's a Ctrl-C after an earlier signal.
+8. No unchecked offset comes from a counter that was in a bad loop and in no good one.
+9. A clock is only unavailable if it has no good loop, and no route that avoids both the counters in
+   doubt and those of its own bad loops.
 
 ## Other rules
 - The tolerance is inclusive, and is the same for a loop of two readings or three.
 - A cross-checked offset is the shorter route's, and not an average.
-- An unchecked offset never comes from a counter that was in one of that clock's bad loops.
+- Of equally short routes, the one that was measured first gives an unchecked offset.
 - A reading of the wrong interval can still give an unchecked offset, for the interval it covered.
 - First tries get the counters before repeats do.
 - A loop that couldn't be judged is repeated too, each of its clocks alone against the reference.

@@ -29,7 +29,14 @@ the start of the campaign. In JSON, picoseconds are in quotes, so that no reader
 |-|-|
 | cross-checked | Two routes to the reference, on different counters, agree within the tolerance. |
 | unchecked | There's a route, but nothing confirms it. |
-| unavailable | There's no usable route, the routes disagree, or the campaign ended first. |
+| unavailable | There's no usable route, the routes disagree, its routes use a counter in doubt, or the campaign ended first. |
+
+A counter is *in doubt* if, over the whole campaign, it was in a bad loop of any clock and in no good
+loop. Their order doesn't matter, and loops that weren't judged don't count. An unchecked offset comes
+from the shortest route that has no counter in doubt, and none from that clock's own bad loops. If
+doubt alone leaves a clock without one, its reason is "its routes use a counter in doubt", or
+`counter_in_doubt` in JSON. A sound counter can be in doubt, so some true offsets are lost this way. A
+faulty counter that was in no bad loop, or in a good one, can still give an unchecked offset.
 
 It exits with 0 if every clock is cross-checked, 1 if any isn't, 2 for bad input, and 3 if the report
 can't be written. After Ctrl-C, SIGTERM or SIGHUP it reports what it has, and ends by that signal.
@@ -77,8 +84,10 @@ Real instruments would provide the two ports in src/instruments.stet, as src/ben
 - Every clock in the plan gets the best status that its loops allow, which are all those with a leg
   to it. It's cross-checked exactly when one of them is good and passes through it. Otherwise it's
   unchecked if one of them begins or ends with a route that covers a single interval and avoids every
-  counter of the clock's bad loops, and its offset comes from such a route. Only if there's none is
-  it unavailable. An unchecked offset may still come from a faulty counter.
+  counter in doubt and every counter of the clock's bad loops, and its offset comes from the shortest
+  such route. Only if there's none is it unavailable.
+- No unchecked offset comes from a counter that was in any clock's bad loop and in no good one. Doubt
+  is given as the reason exactly when the clock would otherwise have had an unchecked offset.
 - An offset's routes are parts of one loop that this campaign measured, and have that loop's round.
   Each reading is what its counter answered for that loop's gate. No round's loops are left out, and
   a loop is judged from all of its usable readings.
@@ -101,7 +110,7 @@ Real instruments would provide the two ports in src/instruments.stet, as src/ben
 - That measuring stops at the deadline or on a signal, and that a counter's gates in different
   rounds don't overlap.
 - How long an instrument is given to answer.
-- That the shortest route gives the offset.
+- That the shorter of its two routes gives a cross-checked offset.
 - The reading of the two files, the stand-ins and the exit codes.
 
 The tests include lost and late calls, and a campaign of 3,000 clocks.

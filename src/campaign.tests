@@ -2,7 +2,7 @@ import sim
 import ./bench { Bench, ClockModel, Contacts, CounterModel, Fault, Relays, StandIns }
 import ./helpers { plan_for, repeats_needed }
 import ./measurement { Pair, Sample }
-import ./offsets { Offset, assess }
+import ./offsets { Offset, assess, counters_in_doubt }
 
 // Clock Kn starts n ns ahead of the reference, and gains n ps each millisecond. So readings of
 // different intervals, or of the wrong pair, are far outside the tolerance.
@@ -32,7 +32,8 @@ fn run_on(plan: Plan, bench: Bench) -> Campaign {
 
 fn Campaign.offset(self, plan: Plan, clock: Str) -> Offset {
   own = @trials.filter(trial => trial.measurements.any(each => each.leg.pair.to == clock))
-  assess(own, plan.reference, clock, plan.tolerance_ps)
+  in_doubt = counters_in_doubt(@trials, plan.reference, plan.tolerance_ps)
+  assess(own, in_doubt, plan.reference, clock, plan.tolerance_ps)
 }
 
 fn Campaign.has_true_offset(self, plan: Plan, clock: Str) -> Bool {

@@ -11,10 +11,11 @@ pub type Offset =
   | unchecked(route: Route)
   | unavailable(reason: Reason)
 
-pub table Reason  | message: Str {
-  not_reached     | "the campaign ended first"
-  no_usable_route | "no usable route"
-  routes_disagree | "the routes disagree"
+pub table Reason   | message: Str {
+  not_reached      | "the campaign ended first"
+  no_usable_route  | "no usable route"
+  routes_disagree  | "the routes disagree"
+  counter_in_doubt | "its routes use a counter in doubt"
 }
 
 // How far the clock is ahead of the reference.
@@ -28,6 +29,12 @@ pub fn Route.offset_ps(self) -> i128 {
 }
 
 pub fn Route.interval(self) -> Interval { @readings[0].interval }
+
+fn Route.uses_any(self, counters: Set<Text>) -> Bool {
+  claim result == any reading in @readings { counters.has(reading.leg.counter) }
+
+  @readings.any(reading => counters.has(reading.leg.counter))
+}
 
 pub spec fn exact_offset(route: Route) -> Int {
   if route.direction is :outward { exact_sum(route.readings) } else { -exact_sum(route.readings) }
@@ -135,11 +142,13 @@ pub spec fn has_good_loop(
   }
 }
 
-// What each status promises, given the trials that the clock took part in. An offset rests on their
-// readings, and a clock never gets a worse status than they allow.
+// What each status promises, given the trials that the clock took part in and the counters in
+// doubt. An offset rests on those trials' readings, and a clock never gets a worse status than they
+// allow.
 pub spec fn is_justified(
   offset: Offset,
   trials: [Trial],
+  in_doubt: Set<Text>,
   reference: Str,
   clock: Str,
   tolerance_ps: Tolerance,
@@ -150,11 +159,22 @@ pub spec fn is_justified(
     :unchecked(route) => not has_good_loop(trials, reference, clock, tolerance_ps)
       and was_measured(route, trials, reference, clock)
       and not is_disputed(route, trials, reference, tolerance_ps)
-    :unavailable(_) => not has_good_loop(trials, reference, clock, tolerance_ps)
+      and not route.uses_any(in_doubt)
+      and every other: Route {
+        if was_measured(other, trials, reference, clock)
+            and other.readings.size < route.readings.size {
+          is_disputed(other, trials, reference, tolerance_ps) or other.uses_any(in_doubt)
+        }
+      }
+    :unavailable(reason) => not has_good_loop(trials, reference, clock, tolerance_ps)
       and every route: Route {
         if was_measured(route, trials, reference, clock) {
-          is_disputed(route, trials, reference, tolerance_ps)
+          is_disputed(route, trials, reference, tolerance_ps) or route.uses_any(in_doubt)
         }
+      }
+      and (reason is :counter_in_doubt) == any route: Route {
+        was_measured(route, trials, reference, clock)
+          and not is_disputed(route, trials, reference, tolerance_ps)
       }
   }
 }
@@ -233,9 +253,16 @@ fn routes(round: Int, readings: [Reading], reference: Str, clock: Str) -> List<R
   found
 }
 
-// `trials` are the ones that the clock took part in.
-pub fn assess(trials: [Trial], reference: Str, clock: Str, tolerance_ps: Tolerance) -> Offset {
-  claim is_justified(result, trials, reference, clock, tolerance_ps)
+// `trials` are the ones that the clock took part in, while `in_doubt` comes from the whole
+// campaign.
+pub fn assess(
+  trials: [Trial],
+  in_doubt: Set<Text>,
+  reference: Str,
+  clock: Str,
+  tolerance_ps: Tolerance,
+) -> Offset {
+  claim is_justified(result, trials, in_doubt, reference, clock, tolerance_ps)
   claim if result is :cross_checked(one, other) {
     confirm(one, other, reference, clock, tolerance_ps)
   }
@@ -251,8 +278,9 @@ pub fn assess(trials: [Trial], reference: Str, clock: Str, tolerance_ps: Toleran
     }
   }
 
-  // The reason that's given for an unavailable clock is the true one.
-  claim if result is :unavailable(reason) {
+  // The reason that's given for an unavailable clock is the true one. `is_justified` says when
+  // that's a counter in doubt.
+  claim if result is :unavailable(reason) and reason is not :counter_in_doubt {
     reason
       == if every trial in trials { trial.was_interrupted() } {
         :not_reached
@@ -274,12 +302,12 @@ pub fn assess(trials: [Trial], reference: Str, clock: Str, tolerance_ps: Toleran
 
   // Any counter of a bad loop may be the faulty one, so none of them is believed without a check.
   disputed = counters_of_bad_loops(trials, reference, tolerance_ps)
-  var candidates = measured_routes(trials, reference, clock)
-  candidates.retain(route => not route.readings.any(reading => disputed.has(reading.leg.counter)))
-  if candidates.min_by(route => route.readings.size) is some(shortest) {
-    return :unchecked(shortest)
-  }
+  undisputed =
+    measured_routes(trials, reference, clock).filter(route => not route.uses_any(disputed))
+  allowed = undisputed.filter(route => not route.uses_any(in_doubt))
+  if allowed.min_by(route => route.readings.size) is some(shortest) { return :unchecked(shortest) }
 
+  if not undisputed.is_empty() { return :unavailable(:counter_in_doubt) }
   if trials.all(trial => trial.was_interrupted()) { return :unavailable(:not_reached) }
   :unavailable(if disputed.is_empty() { :no_usable_route } else { :routes_disagree })
 }
@@ -291,6 +319,26 @@ fn measured_routes(trials: [Trial], reference: Str, clock: Str) -> List<Route> {
   }
 
   trials.flat_map(trial => routes(trial.round, trial.readings(), reference, clock))
+}
+
+pub fn counters_in_doubt(trials: [Trial], reference: Str, tolerance_ps: Tolerance) -> Set<Text> {
+  claim every counter: Text {
+    result.has(counter) == is_in_doubt(counter, trials, reference, tolerance_ps)
+  }
+
+  var cleared = Set<Text>()
+  for done, trial in trials {
+    invariant every counter: Text {
+      cleared.has(counter) == was_in_good_loop(counter, trials[..done], reference, tolerance_ps)
+    }
+
+    readings = trial.readings()
+    if judge(readings, reference, tolerance_ps) is :good(_) {
+      cleared.extend(readings.map(reading => reading.leg.counter))
+    }
+  }
+
+  counters_of_bad_loops(trials, reference, tolerance_ps).difference(cleared)
 }
 
 fn counters_of_bad_loops(trials: [Trial], reference: Str, tolerance_ps: Tolerance) -> Set<Text> {

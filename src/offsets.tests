@@ -1,7 +1,8 @@
 import ./helpers { reading, trial }
 
-fn describe(clock: Str, trials: [Trial]) -> Text {
-  match assess(trials, "REF", clock, 10) {
+// `others` are the campaign's trials that the clock had no part in.
+fn describe(clock: Str, trials: [Trial], others: [Trial] = []) -> Text {
+  match assess(trials, counters_in_doubt(trials + others, "REF", 10), "REF", clock, 10) {
     :cross_checked(one, other) => "{one.offset_ps()}, checked by {other.offset_ps()}"
     :unchecked(route) => "{route.offset_ps()}, unchecked"
     :unavailable(reason) => reason.name
@@ -62,4 +63,47 @@ test "an unchecked offset takes the shortest route, whichever was measured first
   direct = trial([reading("c3", "A", "REF", -103)], round: 2)
   expect describe("A", [by_way_of_b, direct]) == "103, unchecked"
   expect describe("A", [direct, by_way_of_b]) == "103, unchecked"
+}
+
+// A loop of another clock, which is bad if its sum is over 10.
+fn loop_on(first: Str, second: Str, sum_ps: Int, second_start: Duration = 1s) -> Trial {
+  trial([reading(first, "REF", "Z", sum_ps), reading(second, "Z", "REF", 0, start: second_start)])
+}
+
+test "a counter is in doubt if it was in a bad loop and no good one, in whichever order" {
+  (bad, good) = (loop_on("c1", "c2", 11), loop_on("c2", "c3", 10))
+  expect counters_in_doubt([bad, good], "REF", 10) == Set.of(["c1"])
+  expect counters_in_doubt([good, bad], "REF", 10) == Set.of(["c1"])
+  expect counters_in_doubt([bad, good, bad], "REF", 10) == Set.of(["c1"])
+}
+
+test "a loop that wasn't judged neither puts a counter in doubt nor clears it" {
+  sum_ps = each(0, 99)
+  unjudged = each(loop_on("c1", "c3", sum_ps, 5s), trial([reading("c1", "REF", "Z", sum_ps)]))
+  expect counters_in_doubt([unjudged], "REF", 10).is_empty()
+  expect counters_in_doubt([loop_on("c1", "c2", 11), unjudged], "REF", 10) == Set.of(["c1", "c2"])
+}
+
+test "a longer route gives the offset if the shortest has a counter in doubt" {
+  by_way_of_b = trial([reading("c1", "REF", "B", 40), reading("c2", "B", "A", 60)])
+  direct = trial([reading("c3", "A", "REF", -103)], round: 2)
+  expect describe("A", [by_way_of_b, direct], [loop_on("c3", "c4", 11)]) == "100, unchecked"
+  expect describe("A", [by_way_of_b, direct], [loop_on("c3", each("c1", "c2"), 11)])
+    == "counter_in_doubt"
+}
+
+test "doubt is only the reason if the clock would otherwise have had an offset" {
+  others = [loop_on("c3", "c4", 11)]
+  expect describe("A", [bad_loop()], others) == "routes_disagree"
+  expect describe("A", [bad_loop(), trial([reading("c3", "REF", "A", 110)])], others)
+    == "counter_in_doubt"
+
+  var cut_off = trial([reading("c3", "REF", "A", 110), reading("c5", "A", "REF", 0)])
+  cut_off.measurements[1].outcome = :lost(:interrupted)
+  expect describe("A", [cut_off], others) == "counter_in_doubt"
+}
+
+test "another clock's good loop doesn't excuse a counter of this clock's bad loop" {
+  direct = trial([reading("c1", "REF", "A", 100)])
+  expect describe("A", [bad_loop(), direct], [loop_on("c1", "c3", 0)]) == "routes_disagree"
 }

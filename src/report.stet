@@ -3,7 +3,7 @@ import unicode
 import ./campaign { Campaign }
 import ./loops { Trial, Verdict, judge }
 import ./measurement { Interval, Measurement }
-import ./offsets { Offset, Route, assess }
+import ./offsets { Offset, Route, assess, counters_in_doubt }
 import ./plan { Plan }
 
 pub data Finding { clock: Text, offset: Offset }
@@ -30,16 +30,20 @@ pub fn findings(plan: Plan, trials: [Trial]) -> List<Finding> {
     }
   }
 
-  // Every status and offset follows from all of that clock's trials, and from nothing else.
+  // Every status and offset follows from all of that clock's trials and the counters in doubt.
   claim every finding in result {
     own = trials_of(finding.clock, trials)
-    offsets.is_justified(finding.offset, own, plan.reference, finding.clock, plan.tolerance_ps)
+    doubted = counters_in_doubt(trials, plan.reference, plan.tolerance_ps)
+    offsets.is_justified(
+      finding.offset, own, doubted, plan.reference, finding.clock, plan.tolerance_ps,
+    )
   }
 
   by_clock = group_by_clock(trials, plan.reference)
+  in_doubt = counters_in_doubt(trials, plan.reference, plan.tolerance_ps)
   plan.clocks.map(clock => {
     own = by_clock.get(clock) else []
-    Finding { clock, offset: assess(own, plan.reference, clock, plan.tolerance_ps) }
+    Finding { clock, offset: assess(own, in_doubt, plan.reference, clock, plan.tolerance_ps) }
   })
 }
 
