@@ -141,7 +141,7 @@ test "the most extreme bench still gets a report on every clock" with scenarios 
 }
 
 // Writes a plan for counters c1, c2, …, with a tolerance of 30 ps.
-fn write_plan(names: [Str], counter_count: Size, max_repeats: Int) {
+fn write_plan(names: [Text], counter_count: Size, max_repeats: Int) {
   clock_list = names.map(name => json.quote(name)).join(", ")
   counter_list = List.filled_by(counter_count, i => json.quote("c{i + 1}")).join(", ")
   write_file(
@@ -228,5 +228,21 @@ test "a faulty counter that was in no bad loop still gives an unchecked offset" 
     run = run_command("plan bench")
     expect findings_in(run.stdout)[0] == "A unchecked +400 ps round 1 by c1 alone"
     expect run.exit_code == 1
+  })
+}
+
+test "counters with jammed switches don't cost two noisy ones any of their clocks" with scenarios {
+  with_tool(() => {
+    write_plan(List.filled_by(60, i => "K{i + 1}"), 5, max_repeats: 9)
+    (noisy, jammed) = (`{"noise_ps": 20}`, `{"fault": "jammed_switch"}`)
+    write_file(
+      "bench",
+      """
+        \{"counters": \{"c1": {noisy}, "c2": {noisy}, "c3": {jammed}, "c4": {jammed}, "c5": {jammed}}}
+        """,
+    )
+    run = run_command("plan bench")
+    expect findings_in(run.stdout).count(row => row.contains(" cross-checked ")) == 60
+    expect run.exit_code == 0
   })
 }
