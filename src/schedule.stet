@@ -73,6 +73,14 @@ pub spec fn Schedule.accounts_for(self, clock: Text) -> Bool {
   @is_queued(clock) or was_tried_enough(clock, @recorded, @plan)
 }
 
+// From its fourth repeat on, a clock takes no counter that's known to be faulty while two others
+// aren't.
+pub spec fn Schedule.avoids_known_faults(self, assignment: Assignment) -> Bool {
+  assignment.job.failed_teams.size < 4
+    or @plan.counters.count(counter => not @suspects.has_culprit([counter])) < 2
+    or every counter in assignment.team { not @suspects.has_culprit([counter]) }
+}
+
 pub spec fn Assignment.has_clock(self, clock: Text) -> Bool { @job.clocks.has(clock) }
 
 // Whether these legs are on the team's counters, and lead to each of the job's clocks.
@@ -117,6 +125,7 @@ pub fn Schedule.next_round(edit self) -> List<Assignment> {
   claim share_no_counter(result)
   claim terminates
   claim every assignment in result { @can_record(assignment) }
+  claim every assignment in result { (old self).avoids_known_faults(assignment) }
   claim @plan == old @plan and @recorded == old @recorded
 
   // No clock is forgotten.

@@ -1,5 +1,6 @@
 import sim
 import ./helpers { plan_for, reading, repeats_needed, trial }
+import ./measurement { Measurement, Outcome }
 import ./report
 
 // Plays a schedule to its end, and describes each round. The biased counters only read true in
@@ -94,6 +95,17 @@ type Cycle = List<Behavior> where it.size > 0
 type ClockCount = Int where 1 <= it <= 40
 type CounterCount = Int where 3 <= it <= 7
 
+fn outcome_in(round: Size, cycle: Cycle, leg: Leg) -> Outcome {
+  Leg { counter, pair } = leg
+  match cycle[round % cycle.size] {
+    :sound => :usable(reading(counter, pair.from, pair.to, 0))
+    :biased => :usable(reading(counter, pair.from, pair.to, 11))
+    :late => :usable(reading(counter, pair.from, pair.to, 0, start: 5s))
+    :silent => :lost(:counter_failed)
+    :no_signal => :lost(:no_signal)
+  }
+}
+
 test "whatever one counter does from round to round, three repeats check every working clock" (
   clock_count: ClockCount,
   counter_count: CounterCount,
@@ -110,14 +122,7 @@ test "whatever one counter does from round to round, three repeats check every w
       var played =
         trial(legs.map(leg => reading(leg.counter, leg.pair.from, leg.pair.to, 0)), round)
       if assignment.team.find(faulty) is some(at) {
-        pair = legs[at].pair
-        played.measurements[at].outcome = match cycle[round % cycle.size] {
-          :sound => :usable(reading(faulty, pair.from, pair.to, 0))
-          :biased => :usable(reading(faulty, pair.from, pair.to, 11))
-          :late => :usable(reading(faulty, pair.from, pair.to, 0, start: 5s))
-          :silent => :lost(:counter_failed)
-          :no_signal => :lost(:no_signal)
-        }
+        played.measurements[at].outcome = outcome_in(round, cycle, legs[at])
       }
 
       for at, leg in legs {
@@ -135,4 +140,47 @@ test "whatever one counter does from round to round, three repeats check every w
   for finding in report.findings(plan, trials) {
     expect (finding.offset is :cross_checked(_, _)) == not dead.has(finding.clock)
   }
+}
+
+type Rack = List<Cycle> where 2 <= it.size <= 6
+type FewClocks = Int where 1 <= it <= 12
+
+fn has_pair(teams: [Team], a: Str, b: Str) -> Bool {
+  teams.any(team => team.size == 2 and team.has(a) and team.has(b))
+}
+
+test "from the fourth repeat on, a clock goes through the pairs that aren't known to be faulty" (
+  clock_count: FewClocks,
+  rack: Rack,
+) {
+  plan = Plan { ..plan_for(clock_count, rack.size), max_repeats: 9 }
+  cycles = Map.of_pairs(List.filled_by(rack.size, i => (plan.counters[i], rack[i])))
+  var schedule = Schedule(plan), suspects = Suspects(), tried = Map<Text, List<Team>>()
+  for round in 1..=10 * clock_count {
+    others = plan.counters.filter(counter => not suspects.has_culprit([counter]))
+    for assignment in schedule.next_round() {
+      team = assignment.team
+      for clock in assignment.job.clocks {
+        edit earlier = tried.get_or_insert(clock, [])
+        if earlier.size >= 4 and others.size >= 2 {
+          expect team.size == 2 and team.all(counter => others.has(counter))
+          expect has_pair(earlier, team[0], team[1])
+            == others.all(a => others.all(b => a == b or has_pair(earlier, a, b)))
+        }
+
+        earlier.push(team)
+      }
+
+      var played = trial([], round)
+      for leg in assignment.legs("REF") {
+        cycle = cycles.get(leg.counter) else panic("not a counter of the plan")
+        played.measurements.push(Measurement { leg, outcome: outcome_in(round, cycle, leg) })
+      }
+
+      schedule.record(assignment, played)
+      suspects.record(played, judge(played.readings(), "REF", plan.tolerance_ps))
+    }
+  }
+
+  expect schedule.next_round().is_empty()
 }
