@@ -5,9 +5,6 @@
   clears them. So with four counters, of which c1 is 400 ps high and c4 400 ps low, 28 of 30 clocks
   are cross-checked at an offset that's 400 ps out. Asking for a second good loop on other counters
   would catch more of those, and take longer.
-- **May a repeat use the same two counters, if all the rest are known to be faulty?** It tries the
-  faulty ones first, since the spec says "other counters". Two noisy counters that check all of 60
-  clocks on their own lose about 25 of them if the plan also lists three with jammed switches.
 - **Should a round go on without a silent counter?** It waits out `timeout_ms`, and no other counter
   starts anything new meanwhile. So a timeout as long as the deadline can cost every later clock.
 - **What is an offset whose routes disagree to the end?** The spec has no status for it. It's
@@ -49,8 +46,12 @@
 - A repeat avoids counters that are known to be faulty, and then prefers those that have failed it
   least. From the third repeat on, it first avoids any that has been in every loop that the clock
   has had alone.
-- A clock isn't repeated on two counters that have failed it as a pair until it has tried every two,
-  even faulty ones. With only two counters, it has to use the same ones.
+- A clock isn't repeated on two counters that have failed it as a pair until it has tried every two
+  that it may take. In its first three repeats that includes faulty ones. With only two counters, it
+  has to use the same ones.
+- A counter is known to be faulty once a suspicion rests on it alone: it or its switch lost a reading,
+  it was late, or good loops have cleared the other counters of a bad loop. That only guides the
+  schedule, and isn't the same as being in doubt.
 - A counter stops being suspected when it's in a good loop, or after ten rounds.
 - With one counter nothing can be cross-checked, and a clock is only repeated if it has no reading.
 - A round isn't begun unless its gate can close before the deadline, and it lasts until then even if

@@ -62,6 +62,9 @@ at least:
 | spoils every loop that it's in, and no clock is dead | 3 | 2 | 1 |
 | comes and goes, or some clocks are dead | 3 | 3 | 3 |
 
+From its fourth repeat on, a clock takes no counter that's known to be faulty while at least two others
+aren't. Once every two of those have failed it as a pair, it uses such a pair again.
+
 ## The bench
 Everything is optional, and whatever is left out is perfect.
 - `clocks` gives a clock its `offset_ps`, `drift_ps_per_s` and `is_dead`.
@@ -99,6 +102,8 @@ Real instruments would provide the two ports in src/instruments.stet, as src/ben
   finished once each clock has had a good loop or, for every counter, a loop without that counter
   that it shared with no other clock. That a campaign does finish, and that a loop on sound counters
   is good, are only tested.
+- From its fourth repeat on, a clock is given no counter that's known to be faulty while two
+  others aren't. Counting its repeats, and working out which counters are faulty, are only tested.
 - The program never panics, whatever the files hold or the instruments answer. That doesn't cover
   running out of memory or being killed, either of which loses the report.
 
@@ -106,7 +111,7 @@ Real instruments would provide the two ports in src/instruments.stet, as src/ben
 - That one faulty counter costs no clock, from end to end. Steady faults are tried with exactly the
   repeats in the table above, including in campaigns long enough for a suspicion to lapse, and one
   repeat fewer is shown to lose a clock. Faults that come and go, and dead clocks, are generated.
-- Which counters are suspected, and the order of tries and repeats.
+- Which counters are suspected, the order of tries and repeats, and when a pair is used again.
 - That measuring stops at the deadline or on a signal, and that a counter's gates in different
   rounds don't overlap.
 - How long an instrument is given to answer.

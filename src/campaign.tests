@@ -232,3 +232,18 @@ test "switches that fail at once don't use up the repeats in an instant" {
   campaign = run_on(plan, bench_for(plan, [("c1", jammed), ("c2", jammed)]))
   expect campaign.trials.map(trial => trial.gate.start) == [2s, 14s, 26s, 38s, 50s, 62s]
 }
+
+// The teams that one clock is tried on, if c1 is biased and c3 is jammed.
+fn teams_tried(c4: CounterModel) -> List<Text> {
+  plan = Plan { ..plan_for(1, 4), max_repeats: 6 }
+  (c1, c3) = (CounterModel { bias_ps: 11 }, CounterModel { fault: :jammed_switch })
+  campaign = run_on(plan, bench_for(plan, [("c1", c1), ("c3", c3), ("c4", c4)]))
+  campaign.trials.map(trial => trial.measurements.map(each => each.leg.counter).join(" "))
+}
+
+test "three repeats may take a jammed counter, but later ones use the other pairs again" {
+  expect teams_tried(c4: CounterModel { fault: :jammed_switch })
+    == ["c1 c2", "c3 c4", "c1 c3", "c2 c4", "c1 c2", "c1 c2", "c1 c2"]
+  expect teams_tried(c4: CounterModel { bias_ps: 11 })
+    == ["c1 c2", "c3 c4", "c4 c1", "c2 c4", "c1 c2", "c4 c1", "c2 c4"]
+}

@@ -94,6 +94,12 @@ spec fn are_free(team: [Text], busy: Set<Text>) -> Bool {
   every counter in team { not busy.has(counter) }
 }
 
+spec fn are_not_faulty(counters: [Text], standings: [Standing]) -> Bool {
+  every counter in counters {
+    any standing in standings { standing.counter == counter and not standing.is_faulty }
+  }
+}
+
 pub fn Assignment.legs(self, reference: Str) -> List<Leg> {
   claim @is_met_by(result)
 
@@ -145,7 +151,8 @@ pub fn Schedule.next_round(edit self) -> List<Assignment> {
     }
 
     invariant every earlier in round { @can_record(earlier) }
-    invariant @plan == old @plan and @recorded == old @recorded
+    invariant every earlier in round { (old self).avoids_known_faults(earlier) }
+    invariant @plan == old @plan and @recorded == old @recorded and @suspects == old @suspects
     invariant if round.is_empty() { busy.is_empty() }
     invariant every clock: Text {
       if (old self).is_queued(clock) {
@@ -172,6 +179,7 @@ fn Schedule.next_first_try(edit self, standings: [Standing], busy: Set<Text>) ->
   }
 
   claim if result is some(assignment) { are_free(assignment.team, busy) }
+  claim if result is some(assignment) { assignment.job.failed_teams.is_empty() }
 
   if @untried.is_empty() { return none }
   var team = @sound_team(standings, busy, min(@untried.size + 1, 3))
@@ -215,6 +223,9 @@ fn Schedule.next_repeat(edit self, standings: [Standing], busy: Set<Text>) -> As
   }
 
   claim if result is some(assignment) { are_free(assignment.team, busy) }
+  claim if result is some(assignment) and assignment.job.shuns_faulty(standings) {
+    are_not_faulty(assignment.team, standings)
+  }
 
   job = try @repeats.first()
   ranked = job.rank(standings, busy)
@@ -224,12 +235,19 @@ fn Schedule.next_repeat(edit self, standings: [Standing], busy: Set<Text>) -> As
   Assignment { job: try @repeats.pop_front(), team }
 }
 
-// Puts the counters that suit the job best first.
+// Returns the counters that the job may take, with those that suit it best first.
 fn Job.rank(self, standings: [Standing], busy: Set<Text>) -> List<Text> {
-  claim is_permutation(result, standings.map(standing => standing.counter))
+  proved require standings.all_distinct(each => each.counter)
+  claim result.all_distinct(counter => counter)
+  claim if @shuns_faulty(standings) {
+    result.size >= 2 and are_not_faulty(result, standings)
+  } else {
+    is_permutation(result, standings.map(standing => standing.counter))
+  }
+
   claim if @failed_teams.size >= 3 { has_spared_first(result, @failed_teams) }
 
-  ranked = standings.sorted_by(each => {
+  var ranked = standings.sorted_by(each => {
     (
       @keeps_failing_on(each.counter),
       each.is_faulty,
@@ -239,7 +257,14 @@ fn Job.rank(self, standings: [Standing], busy: Set<Text>) -> List<Text> {
     )
   })
 
+  if @shuns_faulty(standings) { ranked.retain(each => not each.is_faulty) }
   ranked.map(standing => standing.counter)
+}
+
+// Whether the job leaves out the counters that are known to be faulty. Its first three repeats may
+// take any, since rule 5 has to hold even if the wrong counters are blamed.
+fn Job.shuns_faulty(self, standings: [Standing]) -> Bool {
+  @failed_teams.size >= 4 and standings.count(each => not each.is_faulty) >= 2
 }
 
 // Whether, after three or more failed loops, the counter was in each that the clock had alone. That
@@ -251,12 +276,12 @@ fn Job.keeps_failing_on(self, counter: Str) -> Bool {
 
 fn Job.failures_on(self, counter: Str) -> Int { @failed_teams.count(team => team.has(counter)) }
 
-// Takes the best counters, but no two that have failed as a team until every two have.
+// Takes the best counters, but no two that have failed as a team until every two in `ranked` have.
 fn Job.choose_team(self, ranked: [Text]) -> Team {
   proved require ranked.all_distinct(counter => counter)
   require @clocks.size == 1 or ranked.size >= 3
   claim result.size == min(@clocks.size + 1, ranked.size)
-  claim result.all_distinct(counter => counter)
+  claim result.all_distinct(counter => counter) and every counter in result { ranked.has(counter) }
   claim if @clocks.size == 1 and ranked.size >= 3 {
     is_best_new_pair(result, ranked, @failed_teams)
   }

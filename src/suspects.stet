@@ -52,6 +52,9 @@ pub data Standing { counter: Text, is_faulty: Bool, suspicion_count: Int }
 // Puts the least suspected counters first.
 pub fn Suspects.rank(self, counters: [Text]) -> List<Standing> {
   claim is_permutation(result.map(standing => standing.counter), counters)
+  claim every standing in result { standing.is_faulty == @has_culprit([standing.counter]) }
+  claim result.count(standing => not standing.is_faulty)
+    == counters.count(counter => not @has_culprit([counter]))
 
   standings = counters.map(counter => Standing {
     counter,

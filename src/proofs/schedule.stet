@@ -50,9 +50,11 @@ spec fn is_best_new_pair(team: [Text], ranked: [Text], teams: [Team]) -> Bool {
 }
 
 proof fn next_team_keeps_variety(teams: [Team], next: Team, ranked: [Text], counters: [Text]) {
-  require is_permutation(ranked, counters) and ranked.all_distinct(counter => counter)
-  require are_varied(teams, counters)
-  require if counters.size == 3 or (counters.size > 3 and teams.size >= 2) {
+  require ranked.all_distinct(counter => counter) and are_varied(teams, counters)
+
+  // Four teams have left out every counter, so it doesn't matter which come after them.
+  require if teams.size < 4 { is_permutation(ranked, counters) }
+  require if teams.size < 4 and (counters.size == 3 or (counters.size > 3 and teams.size >= 2)) {
     is_best_new_pair(next, ranked, teams)
   }
 
