@@ -1,21 +1,7 @@
 # Notes
 
 ## Open questions
-- **Should a good loop count if its counters have been in bad ones?** It does, as the spec says, and it
-  clears them. So with four counters, of which c1 is 400 ps high and c4 400 ps low, 28 of 30 clocks
-  are cross-checked at an offset that's 400 ps out. Asking for a second good loop on other counters
-  would catch more of those, and take longer.
-- **Should a round go on without a silent counter?** It waits out `timeout_ms`, and no other counter
-  starts anything new meanwhile. So a timeout as long as the deadline can cost every later clock.
-- **What is an offset whose routes disagree to the end?** The spec has no status for it. It's
-  reported as unavailable, with the readings as evidence, since choosing one would be a guess.
-- **Must the two routes also use different counters?** The spec only says that they share no
-  measurement. They're taken at the same time, so here they never share a counter either.
-- **Is the deadline a date or a length of time?** It's taken as a length of time from the start.
-  Measuring stops then, and the report is printed straight afterward.
-- **Can every switch reach every clock?** It's assumed so, and that all take as long to settle.
-- **Should a plan with too few repeats for rule 5 be refused?** It's accepted, and `max_repeats` is
-  obeyed, even though one faulty counter may then cost a clock.
+None.
 
 ## Rules that must always hold
 1. A reading that was taken while its switch was settling is never used.
@@ -38,7 +24,6 @@
 - The tolerance is inclusive, and is the same for a loop of two readings or three.
 - A cross-checked offset is the shorter route's, and not an average.
 - Of equally short routes, the one that was measured first gives an unchecked offset.
-- A reading of the wrong interval can still give an unchecked offset, for the interval it covered.
 - First tries get the counters before repeats do.
 - A loop that couldn't be judged is repeated too, each of its clocks alone against the reference.
 - A bad loop is repeated whole once, if the lab has twice as many counters as it used. Otherwise its

@@ -65,6 +65,21 @@ at least:
 From its fourth repeat on, a clock takes no counter that's known to be faulty while at least two others
 aren't. Once every two of those have failed it as a pair, it uses such a pair again.
 
+## Limits
+- One good loop is enough, even on counters that were in bad ones. So two faulty counters whose errors
+  cancel, such as +400 and -400 ps, can give wrong offsets that are called cross-checked.
+- A late reading may give an unchecked offset, for the interval that it covered, even if another
+  reading was on time.
+- A round waits out a silent counter's `timeout_ms`, and no other counter starts anything new
+  meanwhile. So a timeout as long as the deadline can cost every later clock.
+- Routes that disagree to the end leave the clock unavailable. The report still has their readings.
+- The two routes of a cross-check use different counters, so one counter alone can't check anything.
+- The deadline is a length of time from the start, and not a date. Measuring stops then, and the
+  report is printed straight afterward.
+- Every switch has to reach every clock, and to settle within the same `settle_ms`.
+- A plan with fewer repeats than the table above asks for is accepted and obeyed, though one faulty
+  counter may then cost a clock.
+
 ## The bench
 Everything is optional, and whatever is left out is perfect.
 - `clocks` gives a clock its `offset_ps`, `drift_ps_per_s` and `is_dead`.
