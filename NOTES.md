@@ -1,7 +1,9 @@
 # Notes
 
 ## Open questions
-None.
+- Does a late or discarded zeroing attempt count as one that "gave a reading"? I took it that it doesn't,
+  since the report shows none for it. So if one counter is always late and the others find no signal,
+  the reason is "the reference gave no signal". The bench can't produce that mix.
 
 ## Rules that must always hold
 1. A reading that was taken while its switch was settling is never used.
@@ -12,13 +14,18 @@ None.
 5. A bad loop is repeated on other counters, so one faulty counter doesn't cost me a clock. That needs
    three counters or more, that clock and the reference to work, other counters that agree within the
    tolerance, time before the deadline, and a `max_repeats` of at least 3. If every clock works and
-   the fault spoils every loop that it's in, 2 is enough with four counters, and 1 with more.
+   the fault spoils every loop that it's in, 2 is enough with four counters, and 1 with more. With
+   zeroing, this holds whether or not zeroing catches that counter. The others have to pass, and it's
+   their corrected readings that have to agree.
 6. No counter is asked to measure two pairs at once.
 7. Measuring stops by the deadline and I get a report on every clock, whatever the instruments do. A
    signal stops the measuring, and never the report, unless it's a Ctrl-C after an earlier signal.
 8. No unchecked offset comes from a counter that was in a bad loop and in no good one.
 9. A clock is only unavailable if it has no good loop, and no route that avoids both the counters in
    doubt and those of its own bad loops.
+10. With zeroing, every reading in a loop comes from a counter that passed, and is exactly its raw
+    reading minus that counter's own zero.
+11. Once a counter has failed its zeroing, neither it nor its switch is asked anything more.
 
 ## Other rules
 - The tolerance is inclusive, and is the same for a loop of two readings or three.
@@ -43,3 +50,11 @@ None.
   every instrument fails at once.
 - A counter's `timeout_ms` is counted from the close of its gate.
 - A name in the bench that isn't in the plan is refused, and so is an unknown field in either file.
+- `"zeroing": null` is refused.
+- A zeroing attempt that's cut off is listed as `interrupted`, and is neither a miss nor a reading.
+- A zeroing attempt that's both late and discarded has the problem that it was discarded for.
+- A forgiven miss doesn't make a counter suspected in the campaign.
+- Once every counter has failed its zeroing, the ending is `finished`, even if a signal or the deadline
+  came in that last round.
+- On the bench, "no signal" and "beyond the counter's range" aren't readings, so they bring a step no
+  nearer.
