@@ -85,6 +85,8 @@ Everything is optional, and whatever is left out is perfect.
 - `clocks` gives a clock its `offset_ps`, `drift_ps_per_s` and `is_dead`.
 - `counters` gives a counter its `bias_ps`, `noise_ps` (the most, either way) and `fault`, which is
   `silent`, `late`, `jammed_switch` or `bouncing_switch`.
+- A counter may also have `step_ps` and `step_after`. Once it has given `step_after` readings, counting
+  discarded ones, its bias is `bias_ps` plus `step_ps`.
 
 Real instruments would provide the two ports in src/instruments.stet, as src/bench.stet does.
 

@@ -13,7 +13,16 @@ const transient_ps = 50_000
 pub data Bench { clocks: Map<Text, ClockModel> = Map(), counters: Map<Text, CounterModel> = Map() }
 
 pub data ClockModel { offset_ps: Int = 0, drift_ps_per_s: Int = 0, is_dead: Bool = false }
-pub data CounterModel { bias_ps: Int = 0, noise_ps: Size = 0, fault: Fault? = none }
+
+pub data CounterModel {
+  bias_ps: Int = 0,
+  noise_ps: Size = 0,
+  fault: Fault? = none,
+  step_ps: Int = 0,  // This is added to the bias once it has given `step_after` readings.
+  step_after: ReadingCount = 0,
+}
+
+pub type ReadingCount = Int where it >= 0, "can't be negative"
 
 pub type Fault =
   | silent           // The counter never answers.
@@ -49,6 +58,15 @@ pub data Relays { positions: Map<Text, Position> = Map() }
 fn Relays.set(edit self, counter: Str, take position: Position) { @positions[counter] = position }
 
 fn Relays.get(self, counter: Str) -> Position? { @positions.get(counter) }
+
+// How many readings each counter has given. The count stops at the counter's step.
+pub shared port Tallies = Tally { given, set_given }
+
+pub data Tally { by_counter: Map<Text, Int> = Map() }
+
+fn Tally.given(self, counter: Str) -> Int { @by_counter.get(counter) else 0 }
+
+fn Tally.set_given(edit self, counter: Str, count: Int) { @by_counter[counter] = count }
 
 pub data StandIns { bench: read Bench, timebase: Timebase, settle: Duration }
 
@@ -97,8 +115,11 @@ pub StandIns is Counters {
 
     noise = Random.below(2 * model.noise_ps + 1) - model.noise_ps
     transient = if start < position.moved_at + @settle { transient_ps } else { 0 }
-    difference = to.phase_ps(middle) - from.phase_ps(middle) + model.bias_ps + noise + transient
+    given = Tallies.given(counter)
+    bias = i128(model.bias_ps) + if given < model.step_after { 0 } else { model.step_ps }
+    difference = to.phase_ps(middle) - from.phase_ps(middle) + bias + noise + transient
     difference_ps = Int.of(difference) else return :out_of_range
+    if given < model.step_after { Tallies.set_given(counter, given + 1) }
     :sampled(Sample { interval, difference_ps })
   }
 }

@@ -1,5 +1,7 @@
 import sim
-import ./bench { Bench, ClockModel, Contacts, CounterModel, Fault, Relays, StandIns }
+import ./bench {
+  Bench, ClockModel, Contacts, CounterModel, Fault, Relays, StandIns, Tallies, Tally,
+}
 import ./helpers { plan_for, repeats_needed }
 import ./measurement { Pair, Sample }
 import ./offsets { Offset, assess, counters_in_doubt }
@@ -23,7 +25,7 @@ fn true_offset(clock: Str, interval: Interval) -> Int {
 
 fn run_on(plan: Plan, bench: Bench) -> Campaign {
   timebase = Timebase.start()
-  with Contacts = Relays {} {
+  with Contacts = Relays {}, Tallies = Tally {} {
     with Switches, Counters = StandIns { bench, timebase, settle: plan.settle } {
       run(plan, timebase)
     }

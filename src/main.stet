@@ -12,7 +12,7 @@ import json { Json }
 import sockets
 import system
 import tasks
-import ./bench { Bench, Contacts, Relays, StandIns }
+import ./bench { Bench, Contacts, Relays, StandIns, Tallies, Tally }
 import ./campaign { Campaign }
 import ./instruments { Counters, Switches, Timebase }
 import ./json_report
@@ -54,7 +54,7 @@ fn read_inputs(options: Options) -> (Plan, Bench) {
 
 fn run_on_stand_ins(plan: Plan, bench: Bench) -> Campaign {
   timebase = Timebase.start()
-  with Contacts = Relays {} {
+  with Contacts = Relays {}, Tallies = Tally {} {
     with Switches, Counters = StandIns { bench, timebase, settle: plan.settle } {
       campaign.run(plan, timebase)
     }
