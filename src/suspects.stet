@@ -35,7 +35,7 @@ pub fn Suspects.record(edit self, trial: Trial, verdict: Verdict) {
 fn is_to_blame(measurement: Measurement, trial: Trial) -> Bool {
   match measurement.outcome {
     :usable(reading) => reading.interval != trial.gate
-    :lost(:switch_failed | :wrong_pair | :settling | :counter_failed) => true
+    :lost(:switch_failed | :wrong_pair | :settling | :counter_failed | :late) => true
     // If a clock were the cause, both of the counters that it feeds would have lost their readings.
     :lost(:no_signal | :out_of_range) => trial.readings().size == trial.measurements.size - 1
     :lost(:interrupted) => false
