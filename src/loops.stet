@@ -98,6 +98,11 @@ pub fn Trial.readings(self) -> List<Reading> {
   })
 }
 
+// Takes each counter's zero off its reading. Without zeroing, no counter has one.
+pub fn Trial.corrected(self, zeros: Map<Text, Int>) -> Trial {
+  Trial { ..self, measurements: @measurements.map(measurement => measurement.corrected(zeros)) }
+}
+
 pub fn Trial.was_interrupted(self) -> Bool {
   @measurements.any(measurement => measurement.outcome is :lost(:interrupted))
 }

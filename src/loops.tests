@@ -48,3 +48,19 @@ test "a lost measurement leaves the trial's other readings, in order" {
   _ = readings.remove(lost)
   expect broken.readings() == readings
 }
+
+test "each reading has its own counter's zero taken off, and keeps its raw value" {
+  zeros: Map<Text, Int> = Map.of_pairs([("c3", -460), ("c1", 350), ("c2", 120)])
+  readings = trial(triangle(450, 170, -610)).corrected(zeros).readings()
+  expect readings.map(each => "{each.raw_ps} {each.difference_ps}")
+    == ["450 100", "170 50", "-610 -150"]
+  expect judge(readings, "REF", 0) == :good(0)
+}
+
+test "corrected readings and their sum are exact beyond 64 bits" {
+  (least, most) = (Int.min_value(), Int.max_value())
+  zeros: Map<Text, Int> = Map.of_pairs([("c1", least), ("c2", least), ("c3", most)])
+  readings = trial(triangle(most, most, least)).corrected(zeros).readings()
+  expect readings[2].difference_ps == -18_446_744_073_709_551_615
+  expect judge(readings, "REF", 0) == :bad(18_446_744_073_709_551_615)
+}

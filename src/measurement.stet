@@ -19,10 +19,21 @@ pub data Position { pair: Pair, moved_at: Duration }
 pub type Reading {
   pub readonly leg: Leg,
   pub readonly interval: Interval,
-  pub readonly difference_ps: Int,
+  pub readonly raw_ps: Int,                // what the counter answered
+  pub readonly difference_ps: Difference,  // the same, less its zero if it has been corrected
   pub readonly settled_at: Duration,
 }
   claim @settled_at <= @interval.start
+
+// Any Int minus any other.
+pub type Difference = i128 where -0xffff_ffff_ffff_ffff <= it <= 0xffff_ffff_ffff_ffff
+
+pub fn Reading.corrected(self, zero_ps: Int) -> Reading {
+  claim result.difference_ps == @raw_ps - zero_ps
+  claim result.raw_ps == @raw_ps and result.leg == @leg and result.interval == @interval
+
+  Reading { ..self, difference_ps: i128(@raw_ps) - zero_ps }
+}
 
 pub table Problem | message: Str {
   switch_failed   | "the switch failed"
@@ -39,6 +50,14 @@ pub type Outcome = usable(Reading) | lost(Problem)
 
 pub data Measurement { leg: Leg, outcome: Outcome }
 
+pub fn Measurement.corrected(self, zeros: Map<Text, Int>) -> Measurement {
+  if @outcome is :usable(reading) and zeros.get(@leg.counter) is some(zero_ps) {
+    return Measurement { leg: @leg, outcome: :usable(reading.corrected(zero_ps)) }
+  }
+
+  self
+}
+
 // Decides whether a sample may be used. Ask the switch for `position` after the sample has arrived,
 // so that it shows any move during the interval, such as a bounce or a command that came late.
 pub fn admit(leg: Leg, sample: Sample, position: Position, settle: Duration) -> Outcome {
@@ -47,6 +66,7 @@ pub fn admit(leg: Leg, sample: Sample, position: Position, settle: Duration) -> 
   claim if result is :usable(reading) {
     reading.leg == leg
       and reading.interval == sample.interval
+      and reading.raw_ps == sample.difference_ps
       and reading.difference_ps == sample.difference_ps
   }
 
@@ -65,6 +85,7 @@ pub fn admit(leg: Leg, sample: Sample, position: Position, settle: Duration) -> 
   :usable(Reading {
     leg,
     interval: sample.interval,
+    raw_ps: sample.difference_ps,
     difference_ps: sample.difference_ps,
     settled_at,
   })

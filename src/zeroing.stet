@@ -50,7 +50,7 @@ pub fn misses(attempts: [Measurement]) -> List<Problem> {
 
 pub fn readings_ps(attempts: [Measurement]) -> List<Int> {
   attempts.filter_map(attempt => match attempt.outcome {
-    :usable(reading) => reading.difference_ps
+    :usable(reading) => reading.raw_ps
     :lost(_) => none
   })
 }
