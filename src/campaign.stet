@@ -1,16 +1,23 @@
-// Runs the schedule on the instruments. In each round, all the switches move at once, and then all
-// the counters measure over one gate.
+// Zeroes the counters if the plan asks for that, and then runs the schedule on the instruments. In
+// each round, all the switches move at once, and then all the counters measure over one gate.
 import tasks
 import ./instruments { Counters, Switches, Timebase }
 import ./loops { Trial }
-import ./measurement { Interval, Leg, Measurement, Outcome, Problem, admit }
+import ./measurement { Interval, Leg, Measurement, Outcome, Pair, Problem, admit }
 import ./plan { Plan }
 import ./schedule { Schedule, was_tried_enough }
+import ./zeroing { Calibration, Rules }
 
 // A gate is set at least this far ahead, so that every counter is armed before it opens.
 const arming_time = 50ms
 
-pub data Campaign { started_at: Moment, elapsed: Duration, ending: Ending, trials: List<Trial> }
+pub data Campaign {
+  started_at: Moment,
+  elapsed: Duration,
+  ending: Ending,
+  calibrations: List<Calibration> = [],  // one for each counter, if the plan has zeroing
+  trials: List<Trial>,
+}
 
 pub table Ending | message: Str {
   finished       | "Finished"
@@ -67,9 +74,13 @@ pub fn run(plan: Plan, timebase: Timebase) -> Campaign {
   }
 
   started_at = Clock.now() - timebase.now()
-  var trials = List<Trial>()
-  is_finished =
-    tasks.limit_waits(plan.deadline - timebase.now(), () => run_rounds(plan, timebase, edit trials))
+  var calibrations = List<Calibration>(), trials = List<Trial>()
+  is_finished = tasks.limit_waits(plan.deadline - timebase.now(), () => {
+    rules = plan.zeroing else return run_rounds(plan, Map(), timebase, edit trials)
+    calibrations = run_zeroing(plan, rules, timebase)
+    run_on_zeroed(plan, calibrations, timebase, edit trials)
+  })
+
   ending: Ending = if is_finished {
     :finished
   } else if tasks.is_canceled() {
@@ -78,11 +89,51 @@ pub fn run(plan: Plan, timebase: Timebase) -> Campaign {
     :deadline
   }
 
-  Campaign { started_at, elapsed: timebase.now(), ending, trials }
+  Campaign { started_at, elapsed: timebase.now(), ending, calibrations, trials }
+}
+
+// A counter is only left unfinished if the campaign has to end.
+fn run_zeroing(plan: Plan, rules: Rules, timebase: Timebase) -> List<Calibration> {
+  pair = Pair { from: plan.reference, to: plan.reference }
+  var calibrations = plan.counters.map(counter => Calibration { counter }), round = 1
+  loop {
+    waiting = List
+      .filled_by(calibrations.size, at => at)
+      .filter(at => calibrations[at].status is :unfinished)
+    if waiting.is_empty() or not has_time_for_a_round(plan, timebase) { return calibrations }
+
+    loops: List<List<Leg>> = waiting.map(at => [Leg { counter: calibrations[at].counter, pair }])
+    for i, trial in run_round(plan, timebase, round, loops) {
+      calibrations[waiting[i]].record(trial.measurements[0], trial.gate, rules)
+    }
+
+    if tasks.is_canceled() { return calibrations }
+    round += 1
+  }
+}
+
+// Runs the schedule as if the plan listed only the counters that passed. Returns whether the
+// campaign is finished.
+fn run_on_zeroed(
+  plan: Plan,
+  calibrations: [Calibration],
+  timebase: Timebase,
+  edit trials: List<Trial>,
+) -> Bool {
+  if calibrations.any(each => each.status is :unfinished) { return false }
+  zeros = zeroing.zeros(calibrations)
+  counters = plan.counters.filter(counter => zeros.has(counter))
+  if counters.is_empty() { return true }
+  not tasks.is_canceled() and run_rounds(Plan { ..plan, counters }, zeros, timebase, edit trials)
 }
 
 // Returns whether it got to the end of the schedule.
-fn run_rounds(plan: Plan, timebase: Timebase, edit trials: List<Trial>) -> Bool {
+fn run_rounds(
+  plan: Plan,
+  zeros: Map<Text, Int>,
+  timebase: Timebase,
+  edit trials: List<Trial>,
+) -> Bool {
   proved require trials.is_empty()
   claim are_the_measured_trials(trials, plan.settle)
   claim if result {
@@ -98,14 +149,19 @@ fn run_rounds(plan: Plan, timebase: Timebase, edit trials: List<Trial>) -> Bool 
 
     assignments = schedule.next_round()
     if assignments.is_empty() { return true }
-    if next_gate(plan, timebase.now()).end >= plan.deadline { return false }
+    if not has_time_for_a_round(plan, timebase) { return false }
 
-    results = run_round(plan, timebase, round, assignments.map(each => each.legs(plan.reference)))
+    loops = assignments.map(each => each.legs(plan.reference))
+    results = run_loops(plan, zeros, timebase, round, loops)
     schedule.record_round(assignments, results)
     trials.append(results)
     if tasks.is_canceled() { return false }
     round += 1
   }
+}
+
+fn has_time_for_a_round(plan: Plan, timebase: Timebase) -> Bool {
+  next_gate(plan, timebase.now()).end < plan.deadline
 }
 
 // The first gate that suits switches that have moved by `now`.
@@ -123,6 +179,17 @@ spec fn has_one_job_each(loops: [List<Leg>]) -> Bool {
       }
     }
   }
+}
+
+// A round of the schedule, as opposed to one of zeroing.
+fn run_loops(
+  plan: Plan,
+  zeros: Map<Text, Int>,
+  timebase: Timebase,
+  round: Size,
+  loops: [List<Leg>],
+) -> List<Trial> {
+  run_round(plan, timebase, round, loops).map(trial => trial.corrected(zeros))
 }
 
 fn run_round(plan: Plan, timebase: Timebase, round: Size, loops: [List<Leg>]) -> List<Trial> {

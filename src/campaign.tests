@@ -249,3 +249,166 @@ test "three repeats may take a jammed counter, but later ones use the other pair
   expect teams_tried(c4: CounterModel { bias_ps: 11 })
     == ["c1 c2", "c3 c4", "c4 c1", "c2 c4", "c1 c2", "c4 c1", "c2 c4"]
 }
+
+// Zeroing takes two rounds of 12 s, unless a counter misses.
+fn zeroed_plan(clock_count: Size, counter_count: Size) -> Plan {
+  zeroing = Rules { readings: 2, max_spread_ps: 5, max_delay_ps: 1000 }
+  Plan { ..plan_for(clock_count, counter_count), zeroing }
+}
+
+// Each counter's zero if it passed, and otherwise why it didn't, and then its number of attempts.
+fn Campaign.zeroing_summary(self) -> List<Text> {
+  @calibrations.map(calibration => {
+    status: Text = match calibration.status {
+      :passed(zero) => "{zero.zero_ps}"
+      :failed(:missed(problem)) => problem.name
+      :failed(:unsteady(_)) => "unsteady"
+      :failed(:delay_too_large(_)) => "delay_too_large"
+      :unfinished => "unfinished"
+    }
+
+    "{status} after {calibration.attempts.size}"
+  })
+}
+
+test "all the counters are zeroed at once, and the loops then begin at round 1" {
+  sim.set_max_delay(0ms)
+  plan = zeroed_plan(2, 3)
+  (c1, c3) = (CounterModel { bias_ps: 350 }, CounterModel { bias_ps: -460 })
+  campaign = run_on(plan, bench_for(plan, [("c1", c1), ("c3", c3)]))
+  expect campaign.zeroing_summary() == ["350 after 2", "0 after 2", "-460 after 2"]
+  expect Counters.measure.calls.map(call => call.args.gate.start)
+    == [2s, 2s, 2s, 14s, 14s, 14s, 26s, 26s, 26s]
+  expect Switches.connect.calls[..6].all(call => call.args.pair == Pair { from: "REF", to: "REF" })
+  expect campaign.trials.map(trial => trial.round) == [1] and campaign.ending == :finished
+  expect plan.clocks.all(clock => campaign.has_true_offset(plan, clock))
+}
+
+test "only the counter that missed is in the extra round" {
+  sim.set_max_delay(0ms)
+  plan = zeroed_plan(1, 2)
+  Counters.measure.answer_next(:out_of_range)
+  campaign = run_on(plan, bench_for(plan))
+  expect campaign.zeroing_summary() == ["0 after 3", "0 after 2"]
+  expect campaign.trials[0].gate.start == 38s and campaign.has_true_offset(plan, "K1")
+}
+
+test "the deadline leaves counters unfinished, and an attempt that it cuts off isn't a miss" {
+  sim.set_max_delay(0ms)
+  plan = Plan { ..zeroed_plan(1, 2), timeout: 10s, deadline: 40s }
+  campaign = run_on(plan, bench_for(plan, [("c1", CounterModel { fault: :silent })]))
+  expect campaign.zeroing_summary() == ["unfinished after 2", "0 after 2"]
+  expect campaign.calibrations[0].attempts[1].outcome is :lost(:interrupted)
+  expect campaign.ending == :deadline and campaign.elapsed == 40s and campaign.trials.is_empty()
+}
+
+test "a round of zeroing isn't begun unless it can end before the deadline" {
+  sim.set_max_delay(0ms)
+  (deadline, summary) =
+    each((12s, "unfinished after 0"), (24s, "unfinished after 1"), (36s, "0 after 2"))
+  plan = Plan { ..zeroed_plan(1, 1), deadline }
+  campaign = run_on(plan, bench_for(plan))
+  expect campaign.zeroing_summary() == [summary] and campaign.trials.is_empty()
+  expect campaign.ending == :deadline and campaign.elapsed == deadline - 12s
+}
+
+// Faults that zeroing catches, and then steps that it's too early or too tolerant for.
+const zeroing_faults: List<CounterModel> = [
+  CounterModel { fault: :silent },
+  CounterModel { fault: :late },
+  CounterModel { fault: :jammed_switch },
+  CounterModel { fault: :bouncing_switch },
+  CounterModel { bias_ps: 1001 },
+  CounterModel { step_ps: 6, step_after: 1 },
+  CounterModel { bias_ps: 500, step_ps: 11, step_after: 2 },
+  CounterModel { bias_ps: 500, step_ps: -400, step_after: 4 },
+]
+
+test "one faulty counter costs no clock, whether or not zeroing catches it" {
+  set_time_limit(120s)
+  counter_count = each(3..=5)
+  model = zeroing_faults[each(0..zeroing_faults.size)]
+  plan = Plan {
+    ..zeroed_plan(each(1, 2, 19), counter_count),
+    max_repeats: if model.step_after > 2 { 3 } else { repeats_needed(counter_count) },
+    timeout: 6s,
+  }
+
+  var bench = bench_for(plan)
+  for i, counter in plan.counters { bench.counters[counter] = CounterModel { bias_ps: 100 * i } }
+  faulty = each(0..counter_count)
+  bench.counters[plan.counters[faulty]] = model
+  campaign = run_on(plan, bench)
+  expect (campaign.calibrations[faulty].status is :passed(_)) == (model.step_after >= 2)
+  expect plan.clocks.all(clock => campaign.has_true_offset(plan, clock))
+}
+
+// Each loop's round, legs and what came of them, if the clocks don't drift.
+fn Campaign.loop_summary(self) -> List<Text> {
+  @trials.map(trial => {
+    legs = trial.measurements.map(each => "{each.leg.counter} to {each.leg.pair.to}")
+    "{trial.round}: {legs} read {trial.readings().map(reading => reading.difference_ps)}"
+  })
+}
+
+type FaultNumber = Int where 0 <= it < 8
+type FaultyRack = List<FaultNumber?> where 1 <= it.size <= 7
+
+test "the campaign runs as if the plan listed only the counters that passed, with no delays" (
+  clock_count: ClockCount,
+  rack: FaultyRack,
+) {
+  plan = zeroed_plan(clock_count, rack.size)
+  var bench = Bench {}, passed = Bench {}
+  for i, counter in plan.counters {
+    model = if rack[i] is some(number) {
+      zeroing_faults[number]
+    } else {
+      CounterModel { bias_ps: i }
+    }
+
+    bench.counters[counter] = model
+    if rack[i] is none or model.step_after >= 2 {
+      passed.counters[counter] = CounterModel {
+        step_ps: model.step_ps,
+        step_after: max(model.step_after - 2, 0),
+      }
+    }
+  }
+
+  campaign = run_on(plan, bench)
+  expect campaign.ending == :finished
+  expect campaign.loop_summary()
+    == if passed.counters.is_empty() {
+      []
+    } else {
+      run_on(Plan { ..plan, counters: passed.counters.keys(), zeroing: none }, passed)
+        .loop_summary()
+    }
+}
+
+test "whichever calls are lost or late, readings are corrected, and failed counters left alone" {
+  plan = Plan { ..zeroed_plan(3, 4), deadline: 2m }
+  var bench = bench_for(plan)
+  for i, counter in plan.counters { bench.counters[counter] = CounterModel { bias_ps: 400 * i } }
+  campaign = simulate(() => run_on(plan, bench))
+  for trial in campaign.trials {
+    for reading in trial.readings() {
+      (pair, interval) = (reading.leg.pair, reading.interval)
+      expect reading.difference_ps
+        == true_offset(pair.to, interval) - true_offset(pair.from, interval)
+    }
+  }
+
+  expect campaign.calibrations[3].status is not :passed(_)
+  for calibration in campaign.calibrations {
+    Calibration { counter, attempts, status } = calibration
+    if status is :passed(_) { continue }
+    expect attempts.size <= 3
+    expect Switches.connect.calls.count(call => call.args.counter == counter) == attempts.size
+    expect Switches.position.calls.count(call => call.args.counter == counter) <= attempts.size
+    expect Counters.measure.calls.count(call => call.args.counter == counter) <= attempts.size
+  }
+
+  expect campaign.elapsed <= plan.deadline
+}

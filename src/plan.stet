@@ -2,6 +2,7 @@
 import json { Json }
 import time
 import ./loops { Tolerance }
+import ./zeroing { Rules }
 
 pub data Plan {
   reference: Name,
@@ -13,9 +14,11 @@ pub data Plan {
   deadline: Period,
   timeout: Period = 1s,
   max_repeats: Repeats = 5,
+  zeroing: Rules? = none,
 } where not clocks.has(reference), "the reference can't be one of the clocks"
 
 pub Plan is Json {
+  null_is_none = false
   settle as "settle_ms"
   gate as "gate_ms"
   deadline as "deadline_ms"

@@ -23,3 +23,27 @@ test "a plan that makes no sense is refused" {
   expect complaint("1000", "0") == `"gate_ms": must be above 0`
   expect complaint("10,", each("-1,", "0.5,")).starts_with(`"tolerance_ps"`)
 }
+
+const rules = `{"readings": 4, "max_spread_ps": 20, "max_delay_ps": 1000}`
+
+fn zeroing_complaint(zeroing: Str) -> Text { complaint("60000", `60000, "zeroing": ` + zeroing) }
+
+test "zeroing needs all three of its numbers, whole and in range" {
+  expect json.decode_strict<Plan>(valid).zeroing is none
+  expect zeroing_complaint(`{"readings": 1, "max_spread_ps": 0, "max_delay_ps": 0}`) == "accepted"
+
+  (part, replacement, mentioned) = each(
+    ("4", each("0", "1.5", `"4"`, "null"), "readings"),
+    ("20", each("-1", "0.5"), "max_spread_ps"),
+    ("1000", each("-1", "0.5"), "max_delay_ps"),
+    (`"readings": 4,`, "", "readings"),
+    (`"max_spread_ps": 20,`, "", "max_spread_ps"),
+    (`, "max_delay_ps": 1000`, "", "max_delay_ps"),
+    ("1000", `1000, "extra": 1`, "isn't allowed here"),
+  )
+  expect zeroing_complaint(rules.replace(part, replacement)).contains(mentioned)
+}
+
+test "zeroing has to be an object" {
+  expect zeroing_complaint(each("null", "true", "4", "[]")).starts_with(`"zeroing"`)
+}

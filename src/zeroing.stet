@@ -120,3 +120,13 @@ pub fn Status.zero(self) -> Zero? {
     :failed(:missed(_)) | :unfinished => none
   }
 }
+
+// The zeros of the counters that passed.
+pub fn zeros(calibrations: [Calibration]) -> Map<Text, Int> {
+  var by_counter = Map<Text, Int>()
+  for calibration in calibrations {
+    if calibration.status is :passed(zero) { by_counter[calibration.counter] = zero.zero_ps }
+  }
+
+  by_counter
+}
