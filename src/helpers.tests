@@ -1,8 +1,9 @@
 // Values that several modules' tests build.
 import ./campaign { Campaign }
 import ./loops { Trial }
-import ./measurement { Interval, Leg, Measurement, Pair, Position, Reading, Sample, admit }
+import ./measurement { Interval, Leg, Measurement, Outcome, Pair, Position, Reading, Sample, admit }
 import ./plan { Plan }
+import ./zeroing { Calibration, Rules }
 
 // A reading that covers one second.
 pub fn reading(
@@ -59,4 +60,18 @@ pub fn mixed_campaign() -> Campaign {
     ending: :deadline,
     trials: [good, broken, bad],
   }
+}
+
+pub const two_readings = Rules { readings: 2, max_spread_ps: 5, max_delay_ps: 12 }
+
+// A counter's zeroing by those rules, whose gates are the interval that `reading` covers by
+// default.
+pub fn calibration(counter: Str, outcomes: [Outcome]) -> Calibration {
+  leg = Leg { counter, pair: Pair { from: "REF", to: "REF" } }
+  var made = Calibration { counter }
+  for outcome in outcomes {
+    made.record(Measurement { leg, outcome }, Interval { start: 1s, end: 2s }, two_readings)
+  }
+
+  made
 }

@@ -68,7 +68,7 @@ fn report_error(exit_code: u8, message: Str) -> u8 {
 // Returns the exit code.
 fn measure_and_report(plan: Plan, bench: Bench, is_json: Bool) -> u8 {
   measured = run_on_stand_ins(plan, bench)
-  findings = report.findings(plan, measured.trials)
+  findings = report.findings(plan, measured.trials, measured.calibrations)
   output = if is_json {
     json_report.text(plan, measured, findings)
   } else {
@@ -87,7 +87,7 @@ fn main() -> u8 {
   claim after campaign.run(_, _) returned _ { io.write_stdout called }
   claim before io.write_stdout(output) {
     any campaign.run(plan, _) returned measured {
-      findings = report.findings(plan, measured.trials)
+      findings = report.findings(plan, measured.trials, measured.calibrations)
       output == report.text(plan, measured, findings).bytes
         or output == json_report.text(plan, measured, findings).bytes
     }

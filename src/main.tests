@@ -246,3 +246,48 @@ test "counters with jammed switches don't cost two noisy ones any of their clock
     expect run.exit_code == 0
   })
 }
+
+// Writes a plan with zeroing for counters c1, c2, ….
+fn write_zeroed_plan(
+  names: [Text],
+  counter_count: Size,
+  readings: Int,
+  max_spread_ps: Int = 20,
+  max_delay_ps: Int = 1000,
+  tolerance_ps: Int = 30,
+  deadline_ms: Int = 9000,
+  timeout_ms: Int = 100,
+) {
+  counters = List.filled_by(counter_count, i => "c{i + 1}")
+  write_file(
+    "plan",
+    """
+      \{"reference": "R", "clocks": {json.encode(copy names)}, "counters": {json.encode(counters)},
+      "tolerance_ps": {tolerance_ps}, "settle_ms": 5, "gate_ms": 10, "deadline_ms": {deadline_ms},
+      "timeout_ms": {timeout_ms}, "zeroing": \{"readings": {readings},
+      "max_spread_ps": {max_spread_ps}, "max_delay_ps": {max_delay_ps}}}
+      """,
+  )
+}
+
+test "if every counter fails its zeroing, the campaign is finished and says why" with scenarios {
+  with_tool(() => {
+    write_zeroed_plan(["A", "B"], 1, readings: 1, max_delay_ps: 0)
+    (bench, reason) = each(
+      (`{"counters": {"c1": {"bias_ps": 1}}}`, "no counter passed its zeroing"),
+      (`{"clocks": {"R": {"is_dead": true}}}`, "the reference gave no signal"),
+    )
+    write_file("bench", bench)
+    run = run_command("plan bench")
+    expect findings_in(run.stdout) == ["A unavailable {reason}", "B unavailable {reason}"]
+    expect run.exit_code == 1 and run.stdout.contains("Finished after")
+  })
+}
+
+test "a plan that asks for no zeroing readings is refused" with scenarios {
+  with_tool(() => {
+    write_zeroed_plan(["A"], 2, readings: 0)
+    write_file("bench", "\{}")
+    expect run_command("plan bench") == refusal(`plan: "zeroing.readings": must be at least 1`)
+  })
+}

@@ -11,11 +11,13 @@ pub type Offset =
   | unchecked(route: Route)
   | unavailable(reason: Reason)
 
-pub table Reason   | message: Str {
-  not_reached      | "the campaign ended first"
-  no_usable_route  | "no usable route"
-  routes_disagree  | "the routes disagree"
-  counter_in_doubt | "its routes use a counter in doubt"
+pub table Reason      | message: Str {
+  not_reached         | "the campaign ended first"
+  no_usable_route     | "no usable route"
+  routes_disagree     | "the routes disagree"
+  counter_in_doubt    | "its routes use a counter in doubt"
+  no_counter_passed   | "no counter passed its zeroing"
+  no_reference_signal | "the reference gave no signal"
 }
 
 // How far the clock is ahead of the reference.

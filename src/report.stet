@@ -3,8 +3,9 @@ import unicode
 import ./campaign { Campaign }
 import ./loops { Trial, Verdict, judge }
 import ./measurement { Interval, Measurement }
-import ./offsets { Offset, Route, assess, counters_in_doubt }
+import ./offsets { Offset, Reason, Route, assess, counters_in_doubt }
 import ./plan { Plan }
+import ./zeroing { Calibration }
 
 pub data Finding { clock: Text, offset: Offset }
 
@@ -12,7 +13,7 @@ pub spec fn trials_of(clock: Str, trials: [Trial]) -> [Trial] {
   trials.filter(trial => trial.visits(clock))
 }
 
-pub fn findings(plan: Plan, trials: [Trial]) -> List<Finding> {
+pub fn findings(plan: Plan, trials: [Trial], calibrations: [Calibration] = []) -> List<Finding> {
   claim result.size == plan.clocks.size
   claim every i, finding in result { finding.clock == plan.clocks[i] }
   claim every finding in result {
@@ -39,12 +40,35 @@ pub fn findings(plan: Plan, trials: [Trial]) -> List<Finding> {
     )
   }
 
+  claim every finding in result {
+    if trials.is_empty() { finding.offset == :unavailable(why_unreached(calibrations)) }
+  }
+
+  if trials.is_empty() {
+    reason = why_unreached(calibrations)
+    return plan.clocks.map(clock => Finding { clock, offset: :unavailable(reason) })
+  }
+
   by_clock = group_by_clock(trials, plan.reference)
   in_doubt = counters_in_doubt(trials, plan.reference, plan.tolerance_ps)
   plan.clocks.map(clock => {
     own = by_clock.get(clock) else []
     Finding { clock, offset: assess(own, in_doubt, plan.reference, clock, plan.tolerance_ps) }
   })
+}
+
+// Why a campaign measured no loop at all.
+fn why_unreached(calibrations: [Calibration]) -> Reason {
+  if calibrations.is_empty() or calibrations.any(each => each.status is not :failed(_)) {
+    return :not_reached
+  }
+
+  outcomes = calibrations.flat_map(each => each.attempts.map(attempt => attempt.outcome))
+  if outcomes.has(:lost(:no_signal)) and outcomes.all(outcome => outcome is :lost(_)) {
+    :no_reference_signal
+  } else {
+    :no_counter_passed
+  }
 }
 
 fn group_by_clock(trials: [Trial], reference: Str) -> Map<Text, List<Trial>> {

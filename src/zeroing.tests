@@ -1,4 +1,4 @@
-import ./helpers { reading }
+import ./helpers { reading, two_readings }
 import ./measurement { Leg, Pair }
 
 type Attempt = reads(Int) | late | lost(Problem)
@@ -21,8 +21,6 @@ fn calibrate(attempts: [Attempt], rules: Rules) -> Calibration {
 
   calibration
 }
-
-const two_readings = Rules { readings: 2, max_spread_ps: 5, max_delay_ps: 12 }
 
 fn status_after(attempts: [Attempt]) -> Status { calibrate(attempts, two_readings).status }
 
