@@ -412,3 +412,20 @@ test "whichever calls are lost or late, readings are corrected, and failed count
 
   expect campaign.elapsed <= plan.deadline
 }
+
+test "a cancel in the last round of zeroing begins no loop, but can't unfinish a campaign" {
+  sim.set_max_delay(0ms)
+  (c2, ending): (CounterModel, Ending) =
+    each((CounterModel {}, :interrupted), (CounterModel { fault: :jammed_switch }, :finished))
+  plan = Plan {
+    ..zeroed_plan(1, 2),
+    zeroing: Rules { readings: 1, max_spread_ps: 0, max_delay_ps: 0 },
+  }
+
+  bench = bench_for(plan, [("c1", CounterModel { fault: :jammed_switch }), ("c2", c2)])
+
+  // The second round lasts from 12 s to 24 s, but its switches have failed at once.
+  campaign = tasks.limit_waits(15s, () => run_on(plan, bench))
+  expect campaign.calibrations.all(calibration => calibration.status is not :unfinished)
+  expect campaign.trials.is_empty() and campaign.ending == ending and campaign.elapsed == 15s
+}

@@ -3,7 +3,7 @@ import ./campaign { Campaign }
 import ./loops { Trial }
 import ./measurement { Interval, Leg, Measurement, Outcome, Pair, Position, Reading, Sample, admit }
 import ./plan { Plan }
-import ./zeroing { Calibration, Rules }
+import ./zeroing { Calibration, Rules, zeros }
 
 // A reading that covers one second.
 pub fn reading(
@@ -74,4 +74,31 @@ pub fn calibration(counter: Str, outcomes: [Outcome]) -> Calibration {
   }
 
   made
+}
+
+// A campaign whose counters have each status and each kind of failure, and its plan.
+pub fn zeroed_campaign() -> (Plan, Campaign) {
+  late = Outcome.usable(reading("c3", "REF", "REF", 0, start: 5s))
+  calibrations: List<Calibration> = [
+    calibration("c1", own_readings("c1", [10, 15])),
+    calibration("c2", [Outcome.lost(:no_signal)] + own_readings("c2", [-3, -3])),
+    calibration("c3", [:lost(:settling), late]),
+    calibration("c4", own_readings("c4", [20, 26])),
+    calibration("c5", own_readings("c5", [-13, -13])),
+    calibration("c6", [:lost(:interrupted)]),
+  ]
+
+  trials = List.filled_by(3, i => {
+    home = reading("c2", "K1", "REF", if i < 2 { -203 } else { -103 })
+    trial([reading("c1", "REF", "K1", 112), home], round: i + 1).corrected(zeros(calibrations))
+  })
+
+  (
+    Plan { ..plan_for(1, 6), zeroing: two_readings },
+    Campaign { started_at: Moment.epoch(), elapsed: 9s, ending: :deadline, calibrations, trials },
+  )
+}
+
+fn own_readings(counter: Str, readings_ps: [Int]) -> List<Outcome> {
+  readings_ps.map(ps => Outcome.usable(reading(counter, "REF", "REF", ps)))
 }

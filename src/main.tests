@@ -1,5 +1,6 @@
 // These tests run the real main on a simulated machine.
 import server/scenarios { CommandResult, run_command, start_command, wait, write_file }
+import ./bench { ClockModel, CounterModel }
 
 const plan_file = `{"reference": "REF", "clocks": ["A", "B", "C"], "counters": ["c1", "c2", "c3"],`
   + `"tolerance_ps": 10, "settle_ms": 2000, "gate_ms": 10000, "deadline_ms": 600000}`
@@ -289,5 +290,90 @@ test "a plan that asks for no zeroing readings is refused" with scenarios {
     write_zeroed_plan(["A"], 2, readings: 0)
     write_file("bench", "\{}")
     expect run_command("plan bench") == refusal(`plan: "zeroing.readings": must be at least 1`)
+  })
+}
+
+// The rows of the report's table of counters, without their padding.
+fn counters_in(output: Str) -> List<Text> {
+  rows = output.split_text("\n\n").get(2) else panic("the report has no table of counters")
+  rows.lines()[1..].map(row => row.words().list().join(" "))
+}
+
+test "zeroing takes out delays that the loops couldn't see" with scenarios {
+  with_tool(() => {
+    names = List.filled_by(12, i => "K{i + 1}")
+    write_zeroed_plan(names, 6, readings: 4)
+    biases = [350, 120, -460, 800, 90, 240]
+    bench = Bench {
+      clocks: Map.of_pairs(
+        List.filled_by(12, i => (names[i], ClockModel { offset_ps: 100 * (i + 1) }))
+      ),
+      counters: Map.of_pairs(
+        List.filled_by(6, i => ("c{i + 1}", CounterModel { bias_ps: biases[i] }))
+      ),
+    }
+
+    write_file("bench", json.encode(bench))
+    run = run_command("plan bench")
+    expect counters_in(run.stdout) == [
+      "c1 passed +350 ps 0 ps 3 0",
+      "c2 passed +120 ps 0 ps 3 0",
+      "c3 passed -460 ps 0 ps 3 0",
+      "c4 passed +800 ps 0 ps 3 0",
+      "c5 passed +90 ps 0 ps 3 0",
+      "c6 passed +240 ps 0 ps 3 0",
+    ]
+
+    rows = findings_in(run.stdout)
+    for i, name in names {
+      expect rows[i].starts_with("{name} cross-checked +{100 * (i + 1)} ps")
+    }
+
+    verdicts = run.stdout.lines().filter(line => line.starts_with("Round"))
+    expect verdicts.size == 6 and verdicts.all(line => line.ends_with("which sums to 0 ps"))
+    expect run.exit_code == 0
+  })
+}
+
+test "the loops catch a counter that steps after its zeroing" with scenarios {
+  with_tool(() => {
+    write_zeroed_plan(["A", "B"], 3, readings: 2)
+    write_file(
+      "bench",
+      `{"clocks": {"A": {"offset_ps": 700}, "B": {"offset_ps": -300}}, "counters": {`
+        + `"c1": {"bias_ps": 100, "step_ps": 400, "step_after": 2},`
+        + `"c2": {"bias_ps": 250}, "c3": {"bias_ps": -80}}}`,
+    )
+    run = run_command("plan bench")
+    expect counters_in(run.stdout)[0] == "c1 passed +100 ps 0 ps 0 3"
+    expect run.stdout.contains("Round 1: BAD loop, which sums to +400 ps")
+    expect findings_in(run.stdout) == [
+      "A cross-checked +700 ps round 4 by c3, against +700 ps by c2",
+      "B cross-checked -300 ps round 5 by c2, against -300 ps by c3",
+    ]
+
+    expect run.exit_code == 0
+  })
+}
+
+// Each round takes 12 s. A jammed switch fails in an instant, so c1 is judged before the signal.
+test "after Ctrl-C during zeroing, it reports the counters and begins no loop" with scenarios {
+  with_tool(() => {
+    zeroing = `"zeroing": {"readings": 2, "max_spread_ps": 0, "max_delay_ps": 0}, "gate_ms"`
+    write_file("plan", plan_file.replace(`"gate_ms"`, zeroing))
+    write_file("bench", `{"counters": {"c1": {"fault": "jammed_switch"}}}`)
+    process = start_command("plan bench")
+    wait(15s)
+    process.signal(:int)
+    expect process.wait_for_exit(1s) == 130
+    output = process.stdout()
+    expect counters_in(output) == [
+      "c1 failed 0 0 missed twice (the switch failed)",
+      "c2 unfinished 0 0",
+      "c3 unfinished 0 0",
+    ]
+
+    expect findings_in(output).all(row => row.ends_with("unavailable the campaign ended first"))
+    expect output.contains("Interrupted after") and not output.contains("Round")
   })
 }

@@ -42,7 +42,7 @@ pub table Problem | message: Str {
   counter_failed  | "the counter didn't respond"
   no_signal       | "no signal"
   out_of_range    | "the difference is beyond the counter's range"
-  late            | "discarded: the reading didn't cover exactly its gate"  // only in zeroing
+  late            | "discarded: the reading was late"  // only in zeroing
   interrupted     | "cut off by the end of the campaign"
 }
 

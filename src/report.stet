@@ -5,7 +5,7 @@ import ./loops { Trial, Verdict, judge }
 import ./measurement { Interval, Measurement }
 import ./offsets { Offset, Reason, Route, assess, counters_in_doubt }
 import ./plan { Plan }
-import ./zeroing { Calibration }
+import ./zeroing { Calibration, Failure, Status }
 
 pub data Finding { clock: Text, offset: Offset }
 
@@ -108,6 +108,35 @@ fn group_by_clock(trials: [Trial], reference: Str) -> Map<Text, List<Trial>> {
   by_clock
 }
 
+// A counter's zeroing, and how many good and bad loops it was in.
+pub data CounterFinding { calibration: read Calibration, good_loops: Int, bad_loops: Int }
+
+pub fn counter_findings(plan: Plan, campaign: Campaign) -> List<CounterFinding> {
+  var by_counter = Map<Text, List<Verdict>>()
+  for trial in campaign.trials {
+    verdict = judge(trial.readings(), plan.reference, plan.tolerance_ps)
+    for each in trial.measurements { by_counter.get_or_insert(each.leg.counter, []).push(verdict) }
+  }
+
+  var found = List<CounterFinding>()
+  for calibration in campaign.calibrations {
+    verdicts = by_counter.get(calibration.counter) else []
+    found.push(CounterFinding {
+      calibration,
+      good_loops: verdicts.count(verdict => verdict is :good(_)),
+      bad_loops: verdicts.count(verdict => verdict is :bad(_)),
+    })
+  }
+
+  found
+}
+
+pub table counter_status(of: Status) -> Str {
+  :passed(_)  => "passed"
+  :failed(_)  => "failed"
+  :unfinished => "unfinished"
+}
+
 pub table status(offset: Offset) -> Str {
   :cross_checked(_, _) => "cross-checked"
   :unchecked(_)        => "unchecked"
@@ -122,13 +151,59 @@ pub fn text(plan: Plan, campaign: Campaign, found: [Finding]) -> Text {
   for finding in found { rows.push(finding_row(finding)) }
   output += unicode.format_table(rows, [:left, :left, :right])
 
+  is_zeroed = plan.zeroing is not none
+  if is_zeroed { output += zeroing_section(plan, campaign) }
+
   for trial in campaign.trials {
     verdict = judge(trial.readings(), plan.reference, plan.tolerance_ps)
     output += "\nRound {trial.round}: {describe_verdict(verdict)}\n"
-    lines = unicode.format_table(trial.measurements.map(measurement_row), [:left, :left, :right])
-    for line in lines.lines() { output += "  {line}\n" }
+    output += measurement_lines(trial.measurements, shows_raw: is_zeroed)
   }
 
+  output
+}
+
+fn zeroing_section(plan: Plan, campaign: Campaign) -> Text {
+  var rows: List<List<Text>> = [
+    ["Counter", "Status", "Zero", "Spread", "Good loops", "Bad loops", "Reason"],
+  ]
+  for finding in counter_findings(plan, campaign) { rows.push(counter_row(finding)) }
+  var output = "\n" + unicode.format_table(rows, [:left, :left, :right, :right, :right, :right])
+
+  for calibration in campaign.calibrations {
+    output += "\nZeroing of {calibration.counter}: {counter_status(calibration.status)}\n"
+    output += measurement_lines(calibration.attempts, shows_raw: false)
+  }
+
+  output
+}
+
+fn counter_row(finding: CounterFinding) -> List<Text> {
+  Calibration { counter, status: zeroed, .. } = finding.calibration
+  zero_cells: List<Text> = if zeroed.zero() is some(zero) {
+    [picoseconds(zero.zero_ps), "{zero.spread_ps} ps"]
+  } else {
+    ["", ""]
+  }
+
+  var row: List<Text> = [counter, counter_status(zeroed)] + zero_cells
+  row += ["{finding.good_loops}", "{finding.bad_loops}"]
+  if zeroed is :failed(failure) { row.push(describe_failure(failure)) }
+  row
+}
+
+fn describe_failure(failure: Failure) -> Text {
+  match failure {
+    :missed(problem) => "missed twice ({problem.message})"
+    :unsteady(_) => "its readings are unsteady"
+    :delay_too_large(_) => "its delay is too large"
+  }
+}
+
+fn measurement_lines(measurements: [Measurement], shows_raw: Bool) -> Text {
+  rows = measurements.map(measurement => measurement_row(measurement, shows_raw))
+  var output = ""
+  for line in unicode.format_table(rows, [:left, :left, :right]).lines() { output += "  {line}\n" }
   output
 }
 
@@ -151,16 +226,19 @@ fn route_cells(route: Route, remark: Str) -> List<Text> {
   ]
 }
 
-fn measurement_row(measurement: Measurement) -> List<Text> {
+fn measurement_row(measurement: Measurement, shows_raw: Bool) -> List<Text> {
   Measurement { leg, outcome } = measurement
   pair = "{leg.pair.from} -> {leg.pair.to}"
   match outcome {
-    :usable(reading) => [
-      leg.counter,
-      pair,
-      picoseconds(reading.difference_ps),
-      describe_interval(reading.interval),
-    ]
+    :usable(reading) => {
+      raw: Text = if shows_raw { ", from a raw {picoseconds(reading.raw_ps)}" } else { "" }
+      [
+        leg.counter,
+        pair,
+        picoseconds(reading.difference_ps),
+        describe_interval(reading.interval) + raw,
+      ]
+    }
     :lost(problem) => [leg.counter, pair, "", problem.message]
   }
 }
