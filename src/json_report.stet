@@ -6,7 +6,8 @@ import ./loops { Trial, judge }
 import ./measurement { Interval, Measurement, Problem }
 import ./offsets { Reason, Route }
 import ./plan { Plan }
-import ./report { Finding }
+import ./report { CounterFinding, Finding }
+import ./zeroing { Calibration, Failure }
 
 data Document is Json {
   reference: Text,
@@ -14,6 +15,7 @@ data Document is Json {
   started_at: Moment,
   ending: Ending,
   clocks: List<ClockEntry>,
+  counters: List<CounterEntry>?,
   loops: List<LoopEntry>,
 }
 
@@ -27,6 +29,17 @@ data ClockEntry {
 
 data RouteEntry { round: Int, counters: List<Text>, offset_ps: i128, interval: IntervalEntry }
 
+data CounterEntry {
+  counter: Text,
+  status: Text,
+  reason: Text?,
+  zero_ps: i128?,
+  spread_ps: i128?,
+  good_loops: Int,
+  bad_loops: Int,
+  attempts: List<MeasurementEntry>,
+}
+
 data LoopEntry {
   round: Int,
   verdict: Text,
@@ -39,6 +52,7 @@ data MeasurementEntry {
   from: Text,
   to: Text,
   difference_ps: i128? = none,
+  raw_ps: i128? = none,
   interval: IntervalEntry? = none,
   problem: Problem? = none,
 }
@@ -52,6 +66,7 @@ pub fn text(plan: Plan, campaign: Campaign, findings: [Finding]) -> Text {
     started_at: campaign.started_at,
     ending: campaign.ending,
     clocks: findings.map(clock_entry),
+    counters: plan.zeroing.map(_ => report.counter_findings(plan, campaign).map(counter_entry)),
     loops: campaign.trials.map(trial => loop_entry(plan, trial)),
   }
 
@@ -84,9 +99,32 @@ fn route_entry(route: Route) -> RouteEntry {
   }
 }
 
+fn counter_entry(finding: CounterFinding) -> CounterEntry {
+  Calibration { counter, attempts, status } = finding.calibration
+  CounterEntry {
+    counter,
+    status: report.counter_status(status),
+    reason: if status is :failed(failure) { reason_name(failure) } else { none },
+    zero_ps: status.zero().map(zero => i128(zero.zero_ps)),
+    spread_ps: status.zero()?.spread_ps,
+    good_loops: finding.good_loops,
+    bad_loops: finding.bad_loops,
+    attempts: attempts.map(attempt => measurement_entry(attempt, shows_raw: false)),
+  }
+}
+
+fn reason_name(failure: Failure) -> Text {
+  match failure {
+    :missed(problem) => problem.name
+    :unsteady(_) => "unsteady"
+    :delay_too_large(_) => "delay_too_large"
+  }
+}
+
 fn loop_entry(plan: Plan, trial: Trial) -> LoopEntry {
   round = trial.round
-  measurements = trial.measurements.map(measurement_entry)
+  measurements =
+    trial.measurements.map(each => measurement_entry(each, shows_raw: plan.zeroing is not none))
   match judge(trial.readings(), plan.reference, plan.tolerance_ps) {
     :good(sum_ps) => LoopEntry { round, verdict: "good", sum_ps, measurements }
     :bad(sum_ps) => LoopEntry { round, verdict: "bad", sum_ps, measurements }
@@ -95,13 +133,14 @@ fn loop_entry(plan: Plan, trial: Trial) -> LoopEntry {
   }
 }
 
-fn measurement_entry(measurement: Measurement) -> MeasurementEntry {
+fn measurement_entry(measurement: Measurement, shows_raw: Bool) -> MeasurementEntry {
   Measurement { leg, outcome } = measurement
   entry = MeasurementEntry { counter: leg.counter, from: leg.pair.from, to: leg.pair.to }
   match outcome {
     :usable(reading) => MeasurementEntry {
       ..entry,
       difference_ps: reading.difference_ps,
+      raw_ps: if shows_raw { reading.raw_ps } else { none },
       interval: interval_entry(reading.interval),
     }
     :lost(problem) => MeasurementEntry { ..entry, problem }

@@ -377,3 +377,117 @@ test "after Ctrl-C during zeroing, it reports the counters and begins no loop" w
     expect output.contains("Interrupted after") and not output.contains("Round")
   })
 }
+
+// Runs the plan on this bench, and returns the JSON report.
+fn json_report_on(bench: Str, exit_code: u8) -> Text {
+  write_file("bench", bench)
+  run = run_command("--json plan bench")
+  expect run.exit_code == exit_code
+  run.stdout
+}
+
+// For each item of a list, the values of those of these fields that it has.
+fn fields(list: json.Node, names: [Str]) -> List<Text> {
+  list.items().map(item => names.filter_map(name => item.at(name).opt_text()).join(" "))
+}
+
+const zeroing_fields = ["counter", "status", "reason", "zero_ps", "spread_ps"]
+const clock_fields = ["status", "offset_ps", "reason"]
+
+test "counters that fail their zeroing are in no loop, and aren't waited for again" with scenarios {
+  with_tool(() => {
+    names = List.filled_by(20, i => "K{i + 1}")
+    write_zeroed_plan(names, 7, 3, 0, 400, deadline_ms: 7000, timeout_ms: 1500)
+    bench = `{"counters": {"c1": {"fault": "silent"}, "c2": {"fault": "jammed_switch"},`
+      + `"c3": {"fault": "late"}, "c4": {"fault": "bouncing_switch"},`
+      + `"c5": {"bias_ps": -401}, "c6": {"bias_ps": 400}, "c7": {"bias_ps": -400}}}`
+    written = json_report_on(bench, exit_code: 0)
+    document = json.parse(written)
+    expect fields(document.at("counters"), zeroing_fields) == [
+      "c1 failed counter_failed",
+      "c2 failed switch_failed",
+      "c3 failed late",
+      "c4 failed settling",
+      "c5 failed delay_too_large -401 0",
+      "c6 passed 400 0",
+      "c7 passed -400 0",
+    ]
+
+    attempts = document.at("counters").items().map(entry => entry.at("attempts").items().count())
+    expect attempts == [2, 2, 2, 2, 3, 3, 3]
+    expect fields(document.at("clocks"), clock_fields) == List.filled(20, "cross-checked 0")
+    for entry in document.at("loops").items() {
+      expect fields(entry.at("measurements"), ["counter"]) == ["c6", "c7"]
+    }
+
+    last_gate = document.at("loops").item(19).at("measurements").item(0).at("interval")
+    expect 2 * 1_500_000 < last_gate.at("end_us").int() < 3 * 1_500_000
+  })
+}
+
+test "zeros are rounded to the even picosecond, and then held to their limits" with scenarios {
+  with_tool(() => {
+    write_zeroed_plan(["A"], 4, readings: 2, max_spread_ps: 5, max_delay_ps: 12, tolerance_ps: 0)
+    bench = `{"clocks": {"A": {"offset_ps": 100}}, "counters": {`
+      + `"c1": {"bias_ps": 10, "step_ps": 5, "step_after": 1},`
+      + `"c2": {"bias_ps": -10, "step_ps": -5, "step_after": 1},`
+      + `"c3": {"bias_ps": 11, "step_ps": 5, "step_after": 1},`
+      + `"c4": {"bias_ps": 20, "step_ps": 6, "step_after": 1}}}`
+    written = json_report_on(bench, exit_code: 0)
+    document = json.parse(written)
+    expect fields(document.at("counters"), zeroing_fields) == [
+      "c1 passed 12 5",
+      "c2 passed -12 5",
+      "c3 failed delay_too_large 14 5",
+      "c4 failed unsteady 23 6",
+    ]
+
+    expect fields(document.at("counters").item(0).at("attempts"), ["difference_ps"]) == ["10", "15"]
+    first = document.at("loops").item(0)
+    expect first.at("round").int() == 1
+    expect fields(first.at("measurements"), ["counter", "raw_ps", "difference_ps"])
+      == ["c1 115 103", "c2 -115 -103"]
+    expect fields(document.at("clocks"), clock_fields) == ["cross-checked 103"]
+  })
+}
+
+test "a dead reference is named, even if one counter failed for another reason" with scenarios {
+  with_tool(() => {
+    write_zeroed_plan(["A", "B"], 3, readings: 4)
+    bench = `{"clocks": {"R": {"is_dead": true}}, "counters": {"c1": {"fault": "jammed_switch"}}}`
+    written = json_report_on(bench, exit_code: 1)
+    document = json.parse(written)
+    expect fields(document.at("counters"), zeroing_fields)
+      == ["c1 failed switch_failed", "c2 failed no_signal", "c3 failed no_signal"]
+    expect document.at("loops").json() == "[]" and document.at("ending").text() == "finished"
+    expect fields(document.at("clocks"), clock_fields)
+      == List.filled(2, "unavailable no_reference_signal")
+  })
+}
+
+test "the deadline can come during zeroing" with scenarios {
+  with_tool(() => {
+    write_zeroed_plan(["A", "B"], 3, readings: 1000, deadline_ms: 800)
+    written = json_report_on(`{"counters": {"c1": {"fault": "jammed_switch"}}}`, exit_code: 1)
+    document = json.parse(written)
+    expect fields(document.at("counters"), zeroing_fields)
+      == ["c1 failed switch_failed", "c2 unfinished", "c3 unfinished"]
+    expect document.at("loops").json() == "[]" and document.at("ending").text() == "deadline"
+    expect fields(document.at("clocks"), clock_fields) == List.filled(2, "unavailable not_reached")
+  })
+}
+
+test "a corrected reading may be too large for any counter to give" with scenarios {
+  with_tool(() => {
+    write_zeroed_plan(["A"], 2, readings: 1, max_spread_ps: 0, max_delay_ps: 100, tolerance_ps: 0)
+    bench = `{"clocks": {"R": {"offset_ps": -50}, "A": {"offset_ps": 9223372036854775807}},`
+      + `"counters": {"c1": {"bias_ps": -100}, "c2": {"bias_ps": 100}}}`
+    written = json_report_on(bench, exit_code: 0)
+    document = json.parse(written)
+    expect fields(document.at("counters"), zeroing_fields)
+      == ["c1 passed -100 0", "c2 passed 100 0"]
+    expect fields(document.at("clocks"), clock_fields) == ["cross-checked 9223372036854775857"]
+    expect fields(document.at("loops").item(0).at("measurements"), ["counter", "raw_ps"])[0]
+      == "c1 9223372036854775757"
+  })
+}
