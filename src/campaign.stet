@@ -5,11 +5,14 @@ import ./instruments { Counters, Switches, Timebase }
 import ./loops { Trial }
 import ./measurement { Interval, Leg, Measurement, Outcome, Pair, Problem, admit }
 import ./plan { Plan }
-import ./schedule { Schedule, was_tried_enough }
+import ./schedule { Schedule, got_past, was_tried_enough }
 import ./zeroing { Calibration, Rules }
 
 // A gate is set at least this far ahead, so that every counter is armed before it opens.
 const arming_time = 50ms
+
+// Only the schedule's rounds are numbered, from 1.
+const zeroing_round = 0
 
 pub data Campaign {
   started_at: Moment,
@@ -34,7 +37,7 @@ spec fn is_genuine(measurement: Measurement, gate: Interval, settle: Duration) -
         counter == reading.leg.counter
           and asked == gate
           and sample.interval == reading.interval
-          and sample.difference_ps == reading.difference_ps
+          and sample.difference_ps == reading.raw_ps
       }
       and any Switches.position(counter) returned :at(position) {
         counter == reading.leg.counter
@@ -48,15 +51,77 @@ spec fn is_genuine(measurement: Measurement, gate: Interval, settle: Duration) -
 
 // Whether these are the trials of every round that was run and no others, with genuine readings.
 spec fn are_the_measured_trials(trials: [Trial], settle: Duration) -> Bool {
-  every run_round(_, _, _, _) returned results {
+  every run_loops(_, _, _, _, _) returned results {
     every trial in results { trials.has(trial) }
   }
     and every trial in trials {
-      any run_round(_, _, round, _) returned results { results.has(trial) and trial.round == round }
+      any run_loops(_, _, _, round, _) returned results {
+        results.has(trial) and trial.round == round
+      }
     }
     and every trial in trials {
       every each in trial.measurements { is_genuine(each, trial.gate, settle) }
     }
+}
+
+// Whether the counter has failed its zeroing so far.
+spec fn has_failed(counter: Str) -> Bool {
+  any Calibration.record(calibration, _, _, _) returned _ {
+    calibration.counter == counter and calibration.status is :failed(_)
+  }
+}
+
+// Whether the counter is judged by its own attempts, whose readings are genuine, are of the
+// reference against itself and cover exactly the gate that it was asked for.
+spec fn is_well_founded(calibration: Calibration, plan: Plan, rules: Rules) -> Bool {
+  calibration.status == zeroing.judge_attempts(calibration.attempts, rules)
+    and (calibration.status is :failed(_)) == has_failed(calibration.counter)
+    and every attempt in calibration.attempts {
+      attempt.leg.counter == calibration.counter
+        and attempt.leg.pair.from == plan.reference
+        and attempt.leg.pair.to == plan.reference
+        and if attempt.outcome is :usable(reading) {
+          is_genuine(attempt, reading.interval, plan.settle)
+        }
+    }
+}
+
+spec fn are_of_each_counter(calibrations: [Calibration], plan: Plan) -> Bool {
+  calibrations.size == plan.counters.size
+    and every i, calibration in calibrations { calibration.counter == plan.counters[i] }
+}
+
+// Whether every leg is on a counter that passed, whose own zero was taken off its reading.
+spec fn are_zeroed(trials: [Trial], calibrations: [Calibration]) -> Bool {
+  every trial in trials {
+    every measurement in trial.measurements {
+      any calibration in calibrations {
+        calibration.counter == measurement.leg.counter
+          and calibration.status is :passed(zero)
+          and measurement.is_corrected_by(zero.zero_ps)
+      }
+    }
+  }
+}
+
+spec fn gets_past_each(trials: [Trial], calibrations: [Calibration], plan: Plan) -> Bool {
+  plan.max_repeats < 3 or every counter: Text {
+    if two_others_passed(counter, calibrations) {
+      every clock in plan.clocks { got_past(clock, counter, trials, plan) }
+    }
+  }
+}
+
+spec fn two_others_passed(counter: Str, calibrations: [Calibration]) -> Bool {
+  any a in calibrations {
+    any b in calibrations {
+      a.status is :passed(_)
+        and b.status is :passed(_)
+        and a.counter != b.counter
+        and a.counter != counter
+        and b.counter != counter
+    }
+  }
 }
 
 // If it's canceled, this returns what has been measured so far.
@@ -66,12 +131,31 @@ pub fn run(plan: Plan, timebase: Timebase) -> Campaign {
   // The instruments are only used in rounds, which are numbered in the order that they're run.
   claim never uses Switches except [run_round]
   claim never uses Counters except [run_round]
-  claim before run_round(_, _, round, _) { round == run_round.calls.size + 1 }
+  claim never uses run_round except [run_zeroing, run_loops]
+  claim before run_loops(_, _, _, round, _) { round == run_loops.calls.size + 1 }
+
+  claim if plan.zeroing is some(rules) {
+    are_of_each_counter(result.calibrations, plan)
+      and every calibration in result.calibrations { is_well_founded(calibration, plan, rules) }
+      and are_zeroed(result.trials, result.calibrations)
+  } else {
+    result.calibrations.is_empty() and every trial in result.trials {
+      every measurement in trial.measurements { measurement.is_corrected_by(0) }
+    }
+  }
+
+  // Once a counter has failed its zeroing, neither it nor its switch is asked anything more.
+  claim before Switches.connect(counter, _) { not has_failed(counter) }
+  claim before Switches.position(counter) { not has_failed(counter) }
+  claim before Counters.measure(counter, _) { not has_failed(counter) }
 
   // It doesn't finish while any one counter could be the reason that a clock has no good loop.
-  claim if result.ending is :finished {
+  claim if result.ending is :finished and plan.zeroing is none {
     every clock in plan.clocks { was_tried_enough(clock, result.trials, plan) }
   }
+
+  // With zeroing that goes for any counter, whether or not it passed, so long as two others did.
+  claim if result.ending is :finished { gets_past_each(result.trials, result.calibrations, plan) }
 
   started_at = Clock.now() - timebase.now()
   var calibrations = List<Calibration>(), trials = List<Trial>()
@@ -94,21 +178,33 @@ pub fn run(plan: Plan, timebase: Timebase) -> Campaign {
 
 // A counter is only left unfinished if the campaign has to end.
 fn run_zeroing(plan: Plan, rules: Rules, timebase: Timebase) -> List<Calibration> {
+  claim are_of_each_counter(result, plan)
+  claim every calibration in result { is_well_founded(calibration, plan, rules) }
+  claim before Switches.connect(counter, _) { not has_failed(counter) }
+  claim before Switches.position(counter) { not has_failed(counter) }
+  claim before Counters.measure(counter, _) { not has_failed(counter) }
+
   pair = Pair { from: plan.reference, to: plan.reference }
-  var calibrations = plan.counters.map(counter => Calibration { counter }), round = 1
+  var calibrations = plan.counters.map(counter => Calibration { counter })
   loop {
+    invariant are_of_each_counter(calibrations, plan)
+    invariant every calibration in calibrations { is_well_founded(calibration, plan, rules) }
+
     waiting = List
       .filled_by(calibrations.size, at => at)
       .filter(at => calibrations[at].status is :unfinished)
     if waiting.is_empty() or not has_time_for_a_round(plan, timebase) { return calibrations }
 
     loops: List<List<Leg>> = waiting.map(at => [Leg { counter: calibrations[at].counter, pair }])
-    for i, trial in run_round(plan, timebase, round, loops) {
+    for i, trial in run_round(plan, timebase, zeroing_round, loops) {
+      invariant are_of_each_counter(calibrations, plan)
+      invariant every calibration in calibrations { is_well_founded(calibration, plan, rules) }
+      invariant every at in waiting[i..] { calibrations[at].status is :unfinished }
+
       calibrations[waiting[i]].record(trial.measurements[0], trial.gate, rules)
     }
 
     if tasks.is_canceled() { return calibrations }
-    round += 1
   }
 }
 
@@ -120,6 +216,10 @@ fn run_on_zeroed(
   timebase: Timebase,
   edit trials: List<Trial>,
 ) -> Bool {
+  proved require trials.is_empty() and are_of_each_counter(calibrations, plan)
+  claim are_the_measured_trials(trials, plan.settle) and are_zeroed(trials, calibrations)
+  claim if result { gets_past_each(trials, calibrations, plan) }
+
   if calibrations.any(each => each.status is :unfinished) { return false }
   zeros = zeroing.zeros(calibrations)
   counters = plan.counters.filter(counter => zeros.has(counter))
@@ -136,13 +236,20 @@ fn run_rounds(
 ) -> Bool {
   proved require trials.is_empty()
   claim are_the_measured_trials(trials, plan.settle)
+  claim every trial in trials { trial.is_corrected_by(zeros) }
+  claim every trial in trials { trial.uses_only(plan.counters) }
+  claim before Switches.connect(counter, _) { plan.counters.has(counter) }
+  claim before Switches.position(counter) { plan.counters.has(counter) }
+  claim before Counters.measure(counter, _) { plan.counters.has(counter) }
   claim if result {
     every clock in plan.clocks { was_tried_enough(clock, trials, plan) }
   }
 
   var schedule = Schedule(plan), round = 1
   loop {
-    invariant round == run_round.calls.size + 1
+    invariant round == run_loops.calls.size + 1
+    invariant every trial in trials { trial.is_corrected_by(zeros) }
+    invariant every trial in trials { trial.uses_only(plan.counters) }
     invariant are_the_measured_trials(trials, plan.settle)
     invariant schedule.plan == plan and schedule.recorded == trials
     invariant every clock in plan.clocks { schedule.accounts_for(clock) }
@@ -181,6 +288,12 @@ spec fn has_one_job_each(loops: [List<Leg>]) -> Bool {
   }
 }
 
+spec fn has_job(counter: Str, loops: [List<Leg>]) -> Bool {
+  any legs in loops {
+    any leg in legs { leg.counter == counter }
+  }
+}
+
 // A round of the schedule, as opposed to one of zeroing.
 fn run_loops(
   plan: Plan,
@@ -189,6 +302,14 @@ fn run_loops(
   round: Size,
   loops: [List<Leg>],
 ) -> List<Trial> {
+  proved require has_one_job_each(loops)
+  claim result.size == loops.size
+  claim every i, trial in result { trial.round == round and trial.has_legs(loops[i]) }
+  claim every trial in result { trial.is_corrected_by(zeros) }
+  claim every trial in result {
+    every each in trial.measurements { is_genuine(each, trial.gate, plan.settle) }
+  }
+
   run_round(plan, timebase, round, loops).map(trial => trial.corrected(zeros))
 }
 
@@ -201,10 +322,17 @@ fn run_round(plan: Plan, timebase: Timebase, round: Size, loops: [List<Leg>]) ->
     }
   }
 
+  claim before Switches.position(counter) { has_job(counter, loops) }
+  claim before Counters.measure(counter, _) { has_job(counter, loops) }
+
   claim result.size == loops.size
   claim every i, trial in result { trial.round == round and trial.has_legs(loops[i]) }
   claim every trial in result {
     every each in trial.measurements { is_genuine(each, trial.gate, plan.settle) }
+  }
+
+  claim every trial in result {
+    every each in trial.measurements { each.is_corrected_by(0) }
   }
 
   connections = tasks.map(loops, legs => connect_loop(plan, legs))
@@ -244,6 +372,7 @@ fn measure_loop(
 ) -> List<Measurement> {
   claim result.size == legs.size and every i, measurement in result { measurement.leg == legs[i].0 }
   claim every measurement in result { is_genuine(measurement, gate, plan.settle) }
+  claim every measurement in result { measurement.is_corrected_by(0) }
 
   tasks.map(legs, ((leg, is_connected)) => measure_leg(plan, timebase, leg, is_connected, gate))
 }
@@ -256,6 +385,7 @@ fn measure_leg(
   gate: Interval,
 ) -> Measurement {
   claim result.leg == leg and is_genuine(result, gate, plan.settle)
+  claim result.is_corrected_by(0)
   claim if is_connected { last measure returned outcome and result.outcome == outcome }
 
   outcome = if is_connected {
@@ -274,10 +404,12 @@ fn measure(plan: Plan, timebase: Timebase, leg: Leg, gate: Interval) -> Outcome 
       and last Switches.position(leg.counter) returned :at(position)
       and reading.leg == leg
       and reading.interval == sample.interval
-      and reading.difference_ps == sample.difference_ps
+      and reading.raw_ps == sample.difference_ps
       and position.pair == leg.pair
       and position.moved_at + plan.settle <= reading.interval.start
   }
+
+  claim if result is :usable(reading) { reading.difference_ps == reading.raw_ps }
 
   // A sample is only discarded if its switch doesn't vouch for it.
   claim after Counters.measure(_, _) returned :sampled(_) { Switches.position(leg.counter) called }

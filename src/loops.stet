@@ -36,6 +36,7 @@ pub spec fn exact_sum(readings: [Reading]) -> Int { readings.sum(reading => read
 
 pub fn sum_ps(readings: [Reading]) -> i128 {
   claim result == exact_sum(readings)
+  claim result.abs() <= readings.size * 0xffff_ffff_ffff_ffff
   claim never panics
 
   var sum: i128 = 0
@@ -77,6 +78,14 @@ pub spec fn Trial.visits(self, clock: Str) -> Bool {
 
 pub spec fn Trial.has_legs(self, legs: [Leg]) -> Bool {
   @measurements.size == legs.size and every i, leg in legs { @measurements[i].leg == leg }
+}
+
+pub spec fn Trial.uses_only(self, counters: [Text]) -> Bool {
+  every measurement in @measurements { counters.has(measurement.leg.counter) }
+}
+
+pub spec fn Trial.is_corrected_by(self, zeros: Map<Text, Int>) -> Bool {
+  every each in @measurements { each.is_corrected_by(zeros.get(each.leg.counter) else 0) }
 }
 
 pub fn Trial.readings(self) -> List<Reading> {

@@ -50,6 +50,14 @@ pub type Outcome = usable(Reading) | lost(Problem)
 
 pub data Measurement { leg: Leg, outcome: Outcome }
 
+pub spec fn Measurement.is_corrected_by(self, zero_ps: Int) -> Bool {
+  if @outcome is :usable(reading) {
+    reading.difference_ps == reading.raw_ps - zero_ps
+  } else {
+    true
+  }
+}
+
 pub fn Measurement.corrected(self, zeros: Map<Text, Int>) -> Measurement {
   if @outcome is :usable(reading) and zeros.get(@leg.counter) is some(zero_ps) {
     return Measurement { leg: @leg, outcome: :usable(reading.corrected(zero_ps)) }

@@ -59,6 +59,19 @@ pub fn findings(plan: Plan, trials: [Trial], calibrations: [Calibration] = []) -
 
 // Why a campaign measured no loop at all.
 fn why_unreached(calibrations: [Calibration]) -> Reason {
+  claim (result is not :not_reached)
+    == (calibrations.size > 0 and every each in calibrations { each.status is :failed(_) })
+  claim result is :not_reached | :no_counter_passed | :no_reference_signal
+  claim if result is not :not_reached {
+    (result is :no_reference_signal)
+      == (every each in calibrations {
+        every attempt in each.attempts { attempt.outcome is :lost(_) }
+      }
+        and any each in calibrations {
+          any attempt in each.attempts { attempt.outcome is :lost(:no_signal) }
+        })
+  }
+
   if calibrations.is_empty() or calibrations.any(each => each.status is not :failed(_)) {
     return :not_reached
   }

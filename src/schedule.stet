@@ -45,6 +45,7 @@ pub spec fn Schedule.can_record(self, assignment: Assignment) -> Bool {
   are_varied(assignment.job.failed_teams + [assignment.team], @plan.counters)
     and assignment.job.is_borne_out(@recorded, @plan)
     and (assignment.team.size > 1 or @plan.counters.size == 1)
+    and every counter in assignment.team { @plan.counters.has(counter) }
 }
 
 // Whether the clock has had a good loop, or one alone with the reference that this counter had no
@@ -58,11 +59,14 @@ pub spec fn got_past(clock: Str, counter: Str, trials: [Trial], plan: Plan) -> B
   }
 }
 
-// Rule 5: with enough counters and repeats, no one counter can cost a working clock its check.
+// Rule 5: with enough counters and repeats, no one counter can cost a working clock its check. Two
+// are enough to get past a third that zeroing has left out.
 pub spec fn was_tried_enough(clock: Str, trials: [Trial], plan: Plan) -> Bool {
-  plan.counters.size < 3
-    or plan.max_repeats < 3
-    or every counter: Text { got_past(clock, counter, trials, plan) }
+  plan.counters.size < 2 or plan.max_repeats < 3 or every counter: Text {
+    if plan.counters.size >= 3 or not plan.counters.has(counter) {
+      got_past(clock, counter, trials, plan)
+    }
+  }
 }
 
 pub spec fn Schedule.is_queued(self, clock: Text) -> Bool {
@@ -199,6 +203,9 @@ fn Schedule.next_first_try(edit self, standings: [Standing], busy: Set<Text>) ->
 fn Schedule.sound_team(self, standings: [Standing], busy: Set<Text>, size: Int) -> Team {
   proved require size > 0 and standings.all_distinct(each => each.counter)
   claim result.size <= size and result.all_distinct(counter => counter) and are_free(result, busy)
+  claim every counter in result {
+    any standing in standings { standing.counter == counter }
+  }
 
   var team: Team = []
   for standing in standings {

@@ -123,6 +123,16 @@ pub fn Status.zero(self) -> Zero? {
 
 // The zeros of the counters that passed.
 pub fn zeros(calibrations: [Calibration]) -> Map<Text, Int> {
+  claim every counter, zero_ps in result {
+    any each in calibrations {
+      each.counter == counter and each.status is :passed(zero) and zero.zero_ps == zero_ps
+    }
+  }
+
+  claim every each in calibrations {
+    if each.status is :passed(_) { result.has(each.counter) }
+  }
+
   var by_counter = Map<Text, Int>()
   for calibration in calibrations {
     if calibration.status is :passed(zero) { by_counter[calibration.counter] = zero.zero_ps }
