@@ -1,5 +1,5 @@
 #!/usr/bin/env python3
-"""Runs a campaign far larger than any lab's, and audits the report from its own evidence."""
+"""Runs campaigns far larger than any lab's, and audits each report from its own evidence."""
 import json
 import os
 import subprocess
@@ -14,33 +14,60 @@ faults = {
     "c60": {"fault": "jammed_switch"},
 }
 
-with open("plan.json", "w") as file:
-    times = {"settle_ms": 20, "gate_ms": 10, "deadline_ms": 50_000}
-    json.dump({"reference": "REF", "clocks": list(truth), "counters": counters,
-               "tolerance_ps": 0, **times}, file)
-with open("bench.json", "w") as file:
-    clocks = {name: {"offset_ps": offset} for name, offset in truth.items()}
-    json.dump({"clocks": clocks, "counters": faults}, file)
 
-command = [os.environ["PROGRAM"], "--json", "plan.json", "bench.json"]
-report = json.loads(subprocess.check_output(command))
+def run_and_audit(models, **plan_extras):
+    with open("plan.json", "w") as file:
+        times = {"settle_ms": 20, "gate_ms": 10, "deadline_ms": 50_000}
+        json.dump({"reference": "REF", "clocks": list(truth), "counters": counters,
+                   "tolerance_ps": 0, **times, **plan_extras}, file)
+    with open("bench.json", "w") as file:
+        clocks = {name: {"offset_ps": offset} for name, offset in truth.items()}
+        json.dump({"clocks": clocks, "counters": models}, file)
 
-measurements = {}
+    command = [os.environ["PROGRAM"], "--json", "plan.json", "bench.json"]
+    report = json.loads(subprocess.check_output(command))
+
+    measurements = {}
+    for loop in report["loops"]:
+        for measurement in loop["measurements"]:
+            key = (loop["round"], measurement["counter"])
+            assert key not in measurements, f"two jobs at once: {key}"
+            measurements[key] = measurement
+        if "sum_ps" in loop:
+            assert int(loop["sum_ps"]) == sum(int(m["difference_ps"]) for m in loop["measurements"])
+
+    assert any(loop["verdict"] == "bad" for loop in report["loops"])
+    assert [entry["clock"] for entry in report["clocks"]] == list(truth)
+    for entry in report["clocks"]:
+        assert entry["status"] == "cross-checked", entry
+        assert int(entry["offset_ps"]) == truth[entry["clock"]], entry
+        one, other = entry["routes"]
+        assert not set(one["counters"]) & set(other["counters"]), entry
+        for route in (one, other):
+            for counter in route["counters"]:
+                assert measurements[route["round"], counter]["interval"] == one["interval"], entry
+    return report
+
+
+run_and_audit(faults)
+
+# Every counter now has a delay of its own. Zeroing catches three of the faults, but c1 steps later.
+delays = {counter: (-1) ** i * (2**55 + i) for i, counter in enumerate(counters)}
+models = {counter: {**faults.get(counter, {}), "bias_ps": delays[counter]} for counter in counters}
+models["c1"].update(step_ps=1, step_after=5)
+report = run_and_audit(models, zeroing={"readings": 4, "max_spread_ps": 0, "max_delay_ps": 2**56})
+
+assert [entry["counter"] for entry in report["counters"]] == counters
+reasons = {each["counter"]: each["reason"] for each in report["counters"] if "reason" in each}
+assert reasons == {"c20": "late", "c40": "settling", "c60": "switch_failed"}, reasons
+
+verdicts = {counter: [] for counter in counters}
 for loop in report["loops"]:
     for measurement in loop["measurements"]:
-        key = (loop["round"], measurement["counter"])
-        assert key not in measurements, f"two jobs at once: {key}"
-        measurements[key] = measurement
-    if "sum_ps" in loop:
-        assert int(loop["sum_ps"]) == sum(int(m["difference_ps"]) for m in loop["measurements"])
-
-assert any(loop["verdict"] == "bad" for loop in report["loops"])
-assert [entry["clock"] for entry in report["clocks"]] == list(truth)
-for entry in report["clocks"]:
-    assert entry["status"] == "cross-checked", entry
-    assert int(entry["offset_ps"]) == truth[entry["clock"]], entry
-    one, other = entry["routes"]
-    assert not set(one["counters"]) & set(other["counters"]), entry
-    for route in (one, other):
-        for counter in route["counters"]:
-            assert measurements[route["round"], counter]["interval"] == one["interval"], entry
+        counter = measurement["counter"]
+        verdicts[counter].append(loop["verdict"])
+        assert counter not in reasons, loop
+        assert int(measurement["difference_ps"]) == int(measurement["raw_ps"]) - delays[counter], loop
+for entry in report["counters"]:
+    own = verdicts[entry["counter"]]
+    assert (entry["good_loops"], entry["bad_loops"]) == (own.count("good"), own.count("bad")), entry

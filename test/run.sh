@@ -27,6 +27,11 @@ expect_lines 4 ' cross-checked '
 expect_lines 1 '^maser-2 +cross-checked +-8(2[5-9]|3[0-5]) ps'
 expect_lines 1 '^rubidium +unavailable'
 
+expect_exit 1 "$PROGRAM" "$example/zeroing-plan.json" "$example/bench.json"
+expect_lines 4 ' cross-checked '
+expect_lines 6 '^c[1-6] +passed '
+expect_lines 1 '^c2 +passed +\+(39[5-9]|40[0-5]) ps'
+
 # A real signal, in the middle of the first gate.
 sed 's/"gate_ms": 300/"gate_ms": 25000/' "$example/plan.json" > slow.json
 expect_exit 143 timeout --preserve-status 2 "$PROGRAM" slow.json "$example/bench.json"
