@@ -29,7 +29,7 @@ the start of the campaign. In JSON, picoseconds are in quotes, so that no reader
 |-|-|
 | cross-checked | Two routes to the reference, on different counters, agree within the tolerance. |
 | unchecked | There's a route, but nothing confirms it. |
-| unavailable | There's no usable route, the routes disagree, its routes use a counter in doubt, or the campaign ended first. |
+| unavailable | There's no usable route, the routes disagree, its routes use a counter in doubt, the campaign ended first, or no counter passed its zeroing. |
 
 A counter is *in doubt* if, over the whole campaign, it was in a bad loop of any clock and in no good
 loop. Their order doesn't matter, and loops that weren't judged don't count. An unchecked offset comes
@@ -52,6 +52,7 @@ It waits until all of the report has been read, unless you follow the signal wit
 | `deadline_ms` | When measuring has to stop, counted from the start |
 | `timeout_ms` | How long an instrument may keep its answer waiting (default 1000) |
 | `max_repeats` | How many times a clock may be measured again (default 5) |
+| `zeroing` | How to zero the counters first, as below (by default they aren't) |
 
 One faulty counter costs no working clock if the lab has three counters or more, the reference works,
 the other counters agree within the tolerance, there's time before the deadline, and `max_repeats` is
@@ -65,7 +66,62 @@ at least:
 From its fourth repeat on, a clock takes no counter that's known to be faulty while at least two others
 aren't. Once every two of those have failed it as a pair, it uses such a pair again.
 
+## Zeroing
+Every counter has a delay of its own, and loops can't see delays that cancel. To measure them and take
+them off, give the plan all three of these:
+
+    "zeroing": {"readings": 4, "max_spread_ps": 20, "max_delay_ps": 1000}
+
+Before any loop, all the counters measure the reference against itself, in rounds of their own, until
+each has `readings` readings. Their mean is the counter's *zero*, to the nearest picosecond, with a half
+going to the even one. The largest minus the smallest is its *spread*. An attempt is a *miss* if its
+reading is lost or is `late`, which means that it didn't cover exactly its gate. A counter's first miss
+is made up in an extra round.
+
+| Status | When |
+|-|-|
+| failed | At its second miss, with that miss's problem as the reason. Otherwise it's `unsteady` if its spread is above `max_spread_ps`, or else `delay_too_large` if its zero is further than `max_delay_ps` from 0. |
+| passed | It got all its readings, and is within both limits. |
+| unfinished | The campaign ended before it was judged. No loop is then measured. |
+
+The campaign runs as if the plan listed only the counters that passed, and each reading has its
+counter's zero taken off. One faulty counter still costs no working clock on the conditions above,
+whether or not zeroing catches it. The others have to pass, and to agree once they're corrected.
+
+    tmp/main example/zeroing-plan.json example/bench.json
+
+Here c2's 400 ps spoils no loop. The counters' table comes under the clocks', and then their attempts:
+
+    Counter  Status     Zero  Spread  Good loops  Bad loops  Reason
+    c1       passed    +2 ps    6 ps           1          0
+    c2       passed  +403 ps    4 ps           1          0
+    …
+
+    Zeroing of c2: passed
+      c2  UTC(LAB) -> UTC(LAB)  +404 ps  201ms to 501ms
+      …
+
+    Round 1: good loop, which sums to -5 ps
+      c1  UTC(LAB) -> maser-1  +1203 ps  2.207s to 2.507s, from a raw +1205 ps
+      c2  maser-1 -> maser-2   -2038 ps  2.207s to 2.507s, from a raw -1635 ps
+      c3  maser-2 -> UTC(LAB)   +830 ps  2.207s to 2.507s, from a raw +830 ps
+
+In JSON, each of `counters` has `counter`, `status`, `good_loops`, `bad_loops` and its uncorrected
+`attempts`. It has a `reason` if it failed, and `zero_ps` and `spread_ps` if it got all its readings. In
+a loop, `difference_ps` is the corrected reading, with `raw_ps` beside it.
+
+If every counter fails, each clock's reason is "no counter passed its zeroing" (`no_counter_passed`).
+It's "the reference gave no signal" (`no_reference_signal`) instead if no attempt gave a reading and at
+least one found no signal.
+
 ## Limits
+- Noise in a zero goes into every corrected reading of that counter, and repeats don't average it out.
+  Ask for more `readings`, and leave room for it in `tolerance_ps`.
+- A counter is only zeroed once. If its delay steps later, only the loops can catch that.
+- Zeroing counts against the deadline, and no loop begins until every counter has been judged. So a
+  silent counter's `timeout_ms` is waited out twice first.
+- Counters have to be armed within `settle_ms`, or 50 ms if that's longer. With tens of thousands of
+  stand-ins some aren't, and fail their zeroing as `late`.
 - One good loop is enough, even on counters that were in bad ones. So two faulty counters whose errors
   cancel, such as +400 and -400 ps, can give wrong offsets that are called cross-checked.
 - A late reading may give an unchecked offset, for the interval that it covered, even if another
@@ -86,7 +142,7 @@ Everything is optional, and whatever is left out is perfect.
 - `counters` gives a counter its `bias_ps`, `noise_ps` (the most, either way) and `fault`, which is
   `silent`, `late`, `jammed_switch` or `bouncing_switch`.
 - A counter may also have `step_ps` and `step_after`. Once it has given `step_after` readings, counting
-  discarded ones, its bias is `bias_ps` plus `step_ps`.
+  zeroing and discarded ones, its bias is `bias_ps` plus `step_ps`.
 
 Real instruments would provide the two ports in src/instruments.stet, as src/bench.stet does.
 
@@ -99,8 +155,8 @@ Real instruments would provide the two ports in src/instruments.stet, as src/ben
 - An offset is cross-checked only when two routes between the clock and the reference share no
   counter, cover the same interval and agree within the tolerance.
 - Whatever one counter says, if the others are exactly right then a cross-checked offset is within
-  the tolerance of the truth. Their noise can add to that. Two faulty counters whose errors cancel make
-  a good loop, and its wrong offsets are called cross-checked.
+  the tolerance of the truth. Their noise, and that in their zeros, can add to that. Two faulty counters
+  whose errors cancel make a good loop, and its wrong offsets are called cross-checked.
 - Every clock in the plan gets the best status that its loops allow, which are all those with a leg
   to it. It's cross-checked exactly when one of them is good and passes through it. Otherwise it's
   unchecked if one of them begins or ends with a route that covers a single interval and avoids every
@@ -109,16 +165,25 @@ Real instruments would provide the two ports in src/instruments.stet, as src/ben
 - No unchecked offset comes from a counter that was in any clock's bad loop and in no good one. Doubt
   is given as the reason exactly when the clock would otherwise have had an unchecked offset.
 - An offset's routes are parts of one loop that this campaign measured, and have that loop's round.
-  Each reading is what its counter answered for that loop's gate. No round's loops are left out, and
-  a loop is judged from all of its usable readings.
+  Each raw reading is what its counter answered for that loop's gate. No round's loops are left out,
+  and a loop is judged from all of its usable readings.
+- With zeroing, every leg of a loop is on a counter that passed, and its reading is exactly the raw one
+  minus that counter's own zero. Without zeroing, it's the raw one.
+- Once a counter has failed its zeroing, neither it nor its switch is asked anything more.
+- Each reading in a counter's attempts is its own answer, for the reference against itself, after its
+  switch had settled and over exactly a gate that it was asked for. Given its misses and readings, its
+  zero, spread and status are as "Zeroing" says. Sorting its attempts into those is only tested.
+- If no loop was measured, the clocks' reason is as "Zeroing" says if every counter failed, and is
+  otherwise that the campaign ended first.
 - The report is made from those loops and statuses. Writing them as text or JSON is only tested.
 - Signals are caught from before the campaign begins until its report has been written. Which
   signals, and what they then do, is only tested.
 - No counter is on two legs in a round, and no switch is asked for any pair but its leg's.
 - With at least three counters and a `max_repeats` of at least 3, a campaign only says that it has
   finished once each clock has had a good loop or, for every counter, a loop without that counter
-  that it shared with no other clock. That a campaign does finish, and that a loop on sound counters
-  is good, are only tested.
+  that it shared with no other clock. With zeroing, that holds for any counter, passed or failed, so
+  long as two others passed. That a campaign does finish, that a sound counter passes its zeroing, and
+  that a loop on sound counters is good, are only tested.
 - From its fourth repeat on, a clock is given no counter that's known to be faulty while two
   others aren't. Counting its repeats, and working out which counters are faulty, are only tested.
 - The program never panics, whatever the files hold or the instruments answer. That doesn't cover
@@ -131,8 +196,11 @@ Real instruments would provide the two ports in src/instruments.stet, as src/ben
 - Which counters are suspected, the order of tries and repeats, and when a pair is used again.
 - That measuring stops at the deadline or on a signal, and that a counter's gates in different
   rounds don't overlap.
+- That zeroing measures all the counters that are still to be judged at once, lists every attempt, and
+  ends before any loop begins. That the schedule is then the one for the counters that passed.
+- How many good and bad loops the report says that a counter was in.
 - How long an instrument is given to answer.
 - That the shorter of its two routes gives a cross-checked offset.
 - The reading of the two files, the stand-ins and the exit codes.
 
-The tests include lost and late calls, and a campaign of 3,000 clocks.
+The tests include lost and late calls, and campaigns of 3,000 clocks with and without zeroing.
