@@ -1,9 +1,11 @@
 # Notes
 
 ## Open questions
-- Does a late or discarded zeroing attempt count as one that "gave a reading"? I took it that it doesn't,
-  since the report shows none for it. So if one counter is always late and the others find no signal,
-  the reason is "the reference gave no signal". The bench can't produce that mix.
+- May a last resort come from a counter in doubt? A last resort is an unchecked offset, so rule 8 forbids
+  it, and the ticket for `last_resort` doesn't mention that rule. I kept the rule: if every reading with the
+  median's value is from a counter in doubt, the clock stays unavailable with "the routes disagree". So a
+  campaign with no good loop at all seldom gets a last resort. If you want the number even then, rule 8
+  needs an exception.
 
 ## Rules that must always hold
 1. A reading that was taken while its switch was settling is never used.
@@ -20,17 +22,22 @@
 6. No counter is asked to measure two pairs at once.
 7. Measuring stops by the deadline and I get a report on every clock, whatever the instruments do. A
    signal stops the measuring, and never the report, unless it's a Ctrl-C after an earlier signal.
-8. No unchecked offset comes from a counter that was in a bad loop and in no good one.
+8. No unchecked offset comes from a counter that was in a bad loop and in no good one. That includes a
+   last resort.
 9. A clock is only unavailable if it has no good loop, and no route that avoids both the counters in
    doubt and those of its own bad loops.
 10. With zeroing, every reading in a loop comes from a counter that passed, and is exactly its raw
     reading minus that counter's own zero.
 11. Once a counter has failed its zeroing, neither it nor its switch is asked anything more.
+12. A last-resort offset is one of that clock's own direct readings, and is always marked as a last resort.
+13. `last_resort` changes nothing that's measured, and no clock but those whose routes disagree.
 
 ## Other rules
 - The tolerance is inclusive, and is the same for a loop of two readings or three.
 - A cross-checked offset is the shorter route's, and not an average.
 - Of equally short routes, the one that was measured first gives an unchecked offset.
+- A last resort is the median of all the clock's direct readings, including those of counters in doubt. Its
+  route is the first reading in the report that has that value and whose counter isn't in doubt.
 - First tries get the counters before repeats do.
 - A loop that couldn't be judged is repeated too, each of its clocks alone against the reference.
 - A bad loop is repeated whole once, if the lab has twice as many counters as it used. Otherwise its
@@ -50,7 +57,9 @@
   every instrument fails at once.
 - A counter's `timeout_ms` is counted from the close of its gate.
 - A name in the bench that isn't in the plan is refused, and so is an unknown field in either file.
-- `"zeroing": null` is refused.
+- `"zeroing": null` and `"last_resort": null` are refused.
+- A late or discarded zeroing attempt gave no reading. So if one counter is always late and the others
+  find no signal, the reason is "the reference gave no signal".
 - A zeroing attempt that's cut off is listed as `interrupted`, and is neither a miss nor a reading.
 - A zeroing attempt that's both late and discarded has the problem that it was discarded for.
 - A forgiven miss doesn't make a counter suspected in the campaign.
