@@ -1,6 +1,6 @@
 // Works out a clock's offset from the reference, and how far it can be trusted.
 import ./loops { Tolerance, Trial, are_simultaneous, exact_sum, judge, leads, sum_ps }
-import ./measurement { Interval, Reading }
+import ./measurement { Interval, Pair, Reading }
 
 // A chain of readings from the reference to a clock (outward), or from the clock back (homeward).
 pub data Route { round: Int, direction: Direction, readings: List<Reading> } where readings.size > 0
@@ -321,6 +321,37 @@ fn measured_routes(trials: [Trial], reference: Str, clock: Str) -> List<Route> {
   }
 
   trials.flat_map(trial => routes(trial.round, trial.readings(), reference, clock))
+}
+
+// Returns the first of the clock's direct readings that has their median value. A counter in doubt
+// counts toward the median, but its reading is never returned, since no offset may come from it.
+pub fn last_resort(trials: [Trial], in_doubt: Set<Text>, reference: Str, clock: Str) -> Route? {
+  direct = direct_routes(trials, reference, clock)
+  median_ps = try lower_median(direct.map(route => route.offset_ps()))
+  direct.first_where(route => route.offset_ps() == median_ps and not route.uses_any(in_doubt))
+}
+
+// Each usable reading between the clock and the reference, as a route, in the report's order.
+fn direct_routes(trials: [Trial], reference: Str, clock: Str) -> List<Route> {
+  trials.flat_map(trial => {
+    trial.readings().filter_map(reading => direct_route(trial.round, reading, reference, clock))
+  })
+}
+
+fn direct_route(round: Int, reading: Reading, reference: Str, clock: Str) -> Route? {
+  Pair { from, to } = reading.leg.pair
+  if from == reference and to == clock {
+    Route { round, direction: :outward, readings: [reading] }
+  } else if from == clock and to == reference {
+    Route { round, direction: :homeward, readings: [reading] }
+  } else {
+    none
+  }
+}
+
+fn lower_median(values: [i128]) -> i128? {
+  if values.is_empty() { return none }
+  values.sorted()[(values.size - 1) / 2]
 }
 
 pub fn counters_in_doubt(trials: [Trial], reference: Str, tolerance_ps: Tolerance) -> Set<Text> {
