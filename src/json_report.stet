@@ -23,6 +23,7 @@ data ClockEntry {
   clock: Text,
   status: Text,
   offset_ps: i128? = none,
+  is_last_resort: Bool? = none,
   reason: Reason? = none,
   routes: List<RouteEntry> = [],
 }
@@ -84,6 +85,12 @@ fn clock_entry(finding: Finding) -> ClockEntry {
     :unchecked(route) => ClockEntry {
       ..entry,
       offset_ps: route.offset_ps(),
+      routes: [route_entry(route)],
+    }
+    :last_resort(route) => ClockEntry {
+      ..entry,
+      offset_ps: route.offset_ps(),
+      is_last_resort: true,
       routes: [route_entry(route)],
     }
     :unavailable(reason) => ClockEntry { ..entry, reason }

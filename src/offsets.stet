@@ -9,6 +9,7 @@ pub type Direction = outward | homeward
 pub type Offset =
   | cross_checked(route: Route, second_route: Route)
   | unchecked(route: Route)
+  | last_resort(route: Route)  // unchecked too, for a clock whose routes disagree
   | unavailable(reason: Reason)
 
 pub table Reason      | message: Str {
@@ -168,6 +169,7 @@ pub spec fn is_justified(
           is_disputed(other, trials, reference, tolerance_ps) or other.uses_any(in_doubt)
         }
       }
+    :last_resort(_) => false  // It's outside these rules, and only given if the plan asks.
     :unavailable(reason) => not has_good_loop(trials, reference, clock, tolerance_ps)
       and every route: Route {
         if was_measured(route, trials, reference, clock) {

@@ -5,6 +5,7 @@ fn describe(clock: Str, trials: [Trial], others: [Trial] = []) -> Text {
   match assess(trials, counters_in_doubt(trials + others, "REF", 10), "REF", clock, 10) {
     :cross_checked(one, other) => "{one.offset_ps()}, checked by {other.offset_ps()}"
     :unchecked(route) => "{route.offset_ps()}, unchecked"
+    :last_resort(route) => "{route.offset_ps()}, as a last resort"
     :unavailable(reason) => reason.name
   }
 }

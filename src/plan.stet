@@ -15,6 +15,7 @@ pub data Plan {
   timeout: Period = 1s,
   max_repeats: Repeats = 5,
   zeroing: Rules? = none,
+  last_resort: Bool = false,
 } where not clocks.has(reference), "the reference can't be one of the clocks"
 
 pub Plan is Json {

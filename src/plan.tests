@@ -47,3 +47,10 @@ test "zeroing needs all three of its numbers, whole and in range" {
 test "zeroing has to be an object" {
   expect zeroing_complaint(each("null", "true", "4", "[]")).starts_with(`"zeroing"`)
 }
+
+test "last_resort is false by default, and has to be true or false" {
+  expect not json.decode_strict<Plan>(valid).last_resort
+  field = `60000, "last_resort": `
+  expect complaint("60000", field + each("true", "false")) == "accepted"
+  expect complaint("60000", field + each("null", "1", `"true"`, "[]")).starts_with(`"last_resort"`)
+}

@@ -3,7 +3,7 @@ import unicode
 import ./campaign { Campaign }
 import ./loops { Trial, Verdict, judge }
 import ./measurement { Interval, Measurement }
-import ./offsets { Offset, Reason, Route, assess, counters_in_doubt }
+import ./offsets { Offset, Reason, Route, assess, counters_in_doubt, last_resort }
 import ./plan { Plan }
 import ./zeroing { Calibration, Failure, Status }
 
@@ -53,8 +53,19 @@ pub fn findings(plan: Plan, trials: [Trial], calibrations: [Calibration] = []) -
   in_doubt = counters_in_doubt(trials, plan.reference, plan.tolerance_ps)
   plan.clocks.map(clock => {
     own = by_clock.get(clock) else []
-    Finding { clock, offset: assess(own, in_doubt, plan.reference, clock, plan.tolerance_ps) }
+    Finding { clock, offset: offset_of(clock, own, in_doubt, plan) }
   })
+}
+
+fn offset_of(clock: Str, own: [Trial], in_doubt: Set<Text>, plan: Plan) -> Offset {
+  assessed = assess(own, in_doubt, plan.reference, clock, plan.tolerance_ps)
+  if plan.last_resort
+      and assessed is :unavailable(:routes_disagree)
+      and last_resort(own, in_doubt, plan.reference, clock) is some(route) {
+    return :last_resort(route)
+  }
+
+  assessed
 }
 
 // Why a campaign measured no loop at all.
@@ -153,6 +164,7 @@ pub table counter_status(of: Status) -> Str {
 pub table status(offset: Offset) -> Str {
   :cross_checked(_, _) => "cross-checked"
   :unchecked(_)        => "unchecked"
+  :last_resort(_)      => "unchecked"
   :unavailable(_)      => "unavailable"
 }
 
@@ -225,6 +237,7 @@ fn finding_row(finding: Finding) -> List<Text> {
     :cross_checked(route, second) =>
       route_cells(route, ", against {picoseconds(second.offset_ps())} by {counters(second)}")
     :unchecked(route) => route_cells(route, " alone")
+    :last_resort(route) => route_cells(route, " alone, as a last resort")
     :unavailable(reason) => ["", "", reason.message]
   }
 
