@@ -5,6 +5,7 @@ import ./bench {
 import ./helpers { plan_for, repeats_needed }
 import ./measurement { Pair, Sample }
 import ./offsets { Offset, assess, counters_in_doubt }
+import ./report
 
 // Clock Kn starts n ns ahead of the reference, and gains n ps each millisecond. So readings of
 // different intervals, or of the wrong pair, are far outside the tolerance.
@@ -428,4 +429,45 @@ test "a cancel in the last round of zeroing begins no loop, but can't unfinish a
   campaign = tasks.limit_waits(15s, () => run_on(plan, bench))
   expect campaign.calibrations.all(calibration => calibration.status is not :unfinished)
   expect campaign.trials.is_empty() and campaign.ending == ending and campaign.elapsed == 15s
+}
+
+// Each counter's step, in units of 20 ps. It comes after the first round, unless it's at once.
+type Steps = List<(Step, Bool)> where 2 <= it.size <= 5
+type Step = Int where -2 <= it <= 2
+
+test "last_resort changes nothing that's measured, and no clock whose routes don't disagree" (
+  clock_count: ClockCount,
+  steps: Steps,
+  has_dead_clock: Bool,
+) {
+  sim.set_max_delay(0ms)
+  plain = Plan { ..plan_for(clock_count, steps.size), max_repeats: each(0, 2) }
+  asking = Plan { ..plain, last_resort: true }
+  var bench = bench_for(plain)
+  for i, (step, is_at_once) in steps {
+    bench.counters[plain.counters[i]] = CounterModel {
+      step_ps: 20 * step,
+      step_after: if is_at_once { 0 } else { 1 },
+    }
+  }
+
+  if has_dead_clock {
+    bench.clocks["K{clock_count}"] = ClockModel { is_dead: true }
+  }
+
+  (before, after) = (run_on(plain, bench), run_on(asking, bench))
+  expect Campaign { ..after, started_at: before.started_at } == before
+
+  usual = report.findings(plain, before.trials)
+  for i, finding in report.findings(asking, after.trials) {
+    if finding.offset is :last_resort(route) {
+      expect usual[i].offset is :unavailable(:routes_disagree)
+      counter = route.readings[0].leg.counter
+      expect not counters_in_doubt(after.trials, "REF", plain.tolerance_ps).has(counter)
+      error_ps = route.offset_ps() - true_offset(finding.clock, route.interval())
+      expect error_ps == 0 or error_ps.abs() == bench.counters[counter].step_ps.abs()
+    } else {
+      expect finding == usual[i]
+    }
+  }
 }
