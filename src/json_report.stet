@@ -75,6 +75,14 @@ pub fn text(plan: Plan, campaign: Campaign, findings: [Finding]) -> Text {
 }
 
 fn clock_entry(finding: Finding) -> ClockEntry {
+  claim if finding.offset is :last_resort(route) {
+    result.status == "unchecked"
+      and result.is_last_resort == true
+      and result.offset_ps == route.offset_ps()
+  } else {
+    result.is_last_resort is none
+  }
+
   entry = ClockEntry { clock: finding.clock, status: report.status(finding.offset) }
   match finding.offset {
     :cross_checked(route, second) => ClockEntry {

@@ -24,7 +24,7 @@ pub fn findings(plan: Plan, trials: [Trial], calibrations: [Calibration] = []) -
 
   // No unchecked offset comes from a counter that was in any clock's bad loop and in no good one.
   claim every finding in result {
-    if finding.offset is :unchecked(route) {
+    if finding.offset is :unchecked(route) | :last_resort(route) {
       every reading in route.readings {
         not offsets.is_in_doubt(reading.leg.counter, trials, plan.reference, plan.tolerance_ps)
       }
@@ -35,9 +35,28 @@ pub fn findings(plan: Plan, trials: [Trial], calibrations: [Calibration] = []) -
   claim every finding in result {
     own = trials_of(finding.clock, trials)
     doubted = counters_in_doubt(trials, plan.reference, plan.tolerance_ps)
-    offsets.is_justified(
-      finding.offset, own, doubted, plan.reference, finding.clock, plan.tolerance_ps,
-    )
+    if finding.offset is :last_resort(route) {
+      plan.last_resort
+        and assess(own, doubted, plan.reference, finding.clock, plan.tolerance_ps)
+          is :unavailable(:routes_disagree)
+        and offsets.is_direct(route, own, plan.reference, finding.clock)
+    } else {
+      offsets.is_justified(
+        finding.offset, own, doubted, plan.reference, finding.clock, plan.tolerance_ps,
+      )
+    }
+  }
+
+  // If the plan asks, a clock whose routes disagree gets its last resort whenever it has one.
+  claim every finding in result {
+    own = trials_of(finding.clock, trials)
+    doubted = counters_in_doubt(trials, plan.reference, plan.tolerance_ps)
+    found = last_resort(own, doubted, plan.reference, finding.clock)
+    match finding.offset {
+      :last_resort(route) => found == route
+      :unavailable(:routes_disagree) => not plan.last_resort or found is none
+      else => true
+    }
   }
 
   claim every finding in result {
@@ -66,6 +85,22 @@ fn offset_of(clock: Str, own: [Trial], in_doubt: Set<Text>, plan: Plan) -> Offse
   }
 
   assessed
+}
+
+// Asking for a last resort changes no clock but those whose routes disagree, and marks each of
+// those that it changes.
+pub proof fn last_resort_changes_no_other_clock(
+  plan: Plan,
+  trials: [Trial],
+  calibrations: [Calibration],
+) {
+  claim {
+    usual = findings(Plan { ..plan, last_resort: false }, trials, calibrations)
+    every i, finding in findings(Plan { ..plan, last_resort: true }, trials, calibrations) {
+      finding == usual[i]
+        or (usual[i].offset is :unavailable(:routes_disagree) and finding.offset is :last_resort(_))
+    }
+  }
 }
 
 // Why a campaign measured no loop at all.
@@ -233,6 +268,10 @@ fn measurement_lines(measurements: [Measurement], shows_raw: Bool) -> Text {
 }
 
 fn finding_row(finding: Finding) -> List<Text> {
+  claim if finding.offset is :last_resort(_) {
+    result.size == 5 and result[1] == "unchecked" and result[4].ends_with(", as a last resort")
+  }
+
   details: List<Text> = match finding.offset {
     :cross_checked(route, second) =>
       route_cells(route, ", against {picoseconds(second.offset_ps())} by {counters(second)}")
