@@ -2,6 +2,7 @@
 """Runs campaigns far larger than any lab's, and audits each report from its own evidence."""
 import json
 import os
+import statistics
 import subprocess
 
 # No float can hold these offsets.
@@ -15,7 +16,7 @@ faults = {
 }
 
 
-def run_and_audit(models, **plan_extras):
+def run(models, exit_code, **plan_extras):
     with open("plan.json", "w") as file:
         times = {"settle_ms": 20, "gate_ms": 10, "deadline_ms": 50_000}
         json.dump({"reference": "REF", "clocks": list(truth), "counters": counters,
@@ -25,7 +26,13 @@ def run_and_audit(models, **plan_extras):
         json.dump({"clocks": clocks, "counters": models}, file)
 
     command = [os.environ["PROGRAM"], "--json", "plan.json", "bench.json"]
-    report = json.loads(subprocess.check_output(command))
+    finished = subprocess.run(command, stdout=subprocess.PIPE)
+    assert finished.returncode == exit_code, finished.returncode
+    return json.loads(finished.stdout)
+
+
+def run_and_audit(models, **plan_extras):
+    report = run(models, 0, **plan_extras)
 
     measurements = {}
     for loop in report["loops"]:
@@ -71,3 +78,41 @@ for loop in report["loops"]:
 for entry in report["counters"]:
     own = verdicts[entry["counter"]]
     assert (entry["good_loops"], entry["bad_loops"]) == (own.count("good"), own.count("bad")), entry
+
+# Every counter steps after the first round, so no later loop is good. c0 spoils its first loop too,
+# which leaves some counters in doubt.
+models = {counter: {"step_ps": 1 + i % 4, "step_after": 1} for i, counter in enumerate(counters)}
+models["c0"]["bias_ps"] = 1
+report = run(models, 1, last_resort=True, max_repeats=1)
+
+counters_in = {"good": set(), "bad": set()}
+clocks_in = {"good": set(), "bad": set()}
+direct = {clock: [] for clock in truth}
+for loop in report["loops"]:
+    for m in loop["measurements"]:
+        counters_in.setdefault(loop["verdict"], set()).add(m["counter"])
+        clocks_in.setdefault(loop["verdict"], set()).add(m["to"])
+        if "difference_ps" in m and "REF" in (m["from"], m["to"]):
+            clock, sign = (m["to"], 1) if m["from"] == "REF" else (m["from"], -1)
+            direct[clock].append({"round": loop["round"], "counters": [m["counter"]],
+                                  "offset_ps": str(sign * int(m["difference_ps"])),
+                                  "interval": m["interval"]})
+
+in_doubt = counters_in["bad"] - counters_in["good"]
+given = withheld = 0
+for entry in report["clocks"]:
+    clock = entry["clock"]
+    if "is_last_resort" not in entry and entry.get("reason") != "routes_disagree":
+        continue
+    assert clock in clocks_in["bad"] and clock not in clocks_in["good"], entry
+    median = str(statistics.median_low(int(route["offset_ps"]) for route in direct[clock]))
+    allowed = [route for route in direct[clock]
+               if route["offset_ps"] == median and route["counters"][0] not in in_doubt]
+    if allowed:
+        assert entry == {"clock": clock, "status": "unchecked", "offset_ps": median,
+                         "is_last_resort": True, "routes": allowed[:1]}, entry
+        given += 1
+    else:
+        assert entry["status"] == "unavailable", entry
+        withheld += 1
+assert given > 0 and withheld > 0, (given, withheld)
