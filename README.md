@@ -28,7 +28,7 @@ the start of the campaign. In JSON, picoseconds are in quotes, so that no reader
 | Status | Meaning |
 |-|-|
 | cross-checked | Two routes to the reference, on different counters, agree within the tolerance. |
-| unchecked | There's a route, but nothing confirms it. |
+| unchecked | There's a route, but nothing confirms it. Or it's a last resort, if the plan asks for those. |
 | unavailable | There's no usable route, the routes disagree, its routes use a counter in doubt, the campaign ended first, or no counter passed its zeroing. |
 
 A counter is *in doubt* if, over the whole campaign, it was in a bad loop of any clock and in no good
@@ -36,7 +36,8 @@ loop. Their order doesn't matter, and loops that weren't judged don't count. An 
 from the shortest route that has no counter in doubt, and none from that clock's own bad loops. If
 doubt alone leaves a clock without one, its reason is "its routes use a counter in doubt", or
 `counter_in_doubt` in JSON. A sound counter can be in doubt, so some true offsets are lost this way. A
-faulty counter that was in no bad loop, or in a good one, can still give an unchecked offset.
+faulty counter that was in no bad loop, or in a good one, can still give an unchecked offset. A last
+resort is chosen differently, as its section says.
 
 It exits with 0 if every clock is cross-checked, 1 if any isn't, 2 for bad input, and 3 if the report
 can't be written. After Ctrl-C, SIGTERM or SIGHUP it reports what it has, and ends by that signal.
@@ -53,6 +54,7 @@ It waits until all of the report has been read, unless you follow the signal wit
 | `timeout_ms` | How long an instrument may keep its answer waiting (default 1000) |
 | `max_repeats` | How many times a clock may be measured again (default 5) |
 | `zeroing` | How to zero the counters first, as below (by default they aren't) |
+| `last_resort` | Whether a clock whose routes disagree gets an offset anyway, as below (default false) |
 
 One faulty counter costs no working clock if the lab has three counters or more, the reference works,
 the other counters agree within the tolerance, there's time before the deadline, and `max_repeats` is
@@ -114,6 +116,26 @@ If every counter fails, each clock's reason is "no counter passed its zeroing" (
 It's "the reference gave no signal" (`no_reference_signal`) instead if no attempt gave a reading and at
 least one found no signal.
 
+## A last resort
+With `"last_resort": true`, a clock that would be unavailable because "the routes disagree" is instead
+unchecked, at the median of its *direct readings*. **Such an offset may be wrong,** and by any amount:
+the readings disagree, and nothing shows which of them is right.
+
+    Clock  Status      Offset  Interval        Evidence
+    C      unchecked  +700 ps  112ms to 122ms  round 2 by c1 alone, as a last resort
+
+The direct readings are the usable ones between that clock and the reference, in any of its loops,
+judged or not. Each counts as the offset that it gives once any zero is taken off, so +300 ps from the
+clock to the reference counts as -300 ps. Of an even number, the median is the lower of the middle two.
+The clock's route is the reading with that value, or the first in the report if several have it.
+
+Like any unchecked offset, a last resort never comes from a counter in doubt. That counter's readings
+count toward the median, but are passed over for the route. If no other reading has the median's value,
+the clock stays unavailable, with "the routes disagree". So a campaign with no good loop seldom gets one.
+
+In JSON the clock has `"is_last_resort": true`, and other clocks don't have that field. The exit code is
+still 1. What's measured doesn't change, and nor does any other clock.
+
 ## Limits
 - Noise in a zero goes into every corrected reading of that counter, and repeats don't average it out.
   Ask for more `readings`, and leave room for it in `tolerance_ps`.
@@ -128,7 +150,8 @@ least one found no signal.
   reading was on time.
 - A round waits out a silent counter's `timeout_ms`, and no other counter starts anything new
   meanwhile. So a timeout as long as the deadline can cost every later clock.
-- Routes that disagree to the end leave the clock unavailable. The report still has their readings.
+- Routes that disagree to the end leave the clock unavailable, unless it gets a last resort. The report
+  still has their readings.
 - The two routes of a cross-check use different counters, so one counter alone can't check anything.
 - The deadline is a length of time from the start, and not a date. Measuring stops then, and the
   report is printed straight afterward.
@@ -161,9 +184,17 @@ Real instruments would provide the two ports in src/instruments.stet, as src/ben
   to it. It's cross-checked exactly when one of them is good and passes through it. Otherwise it's
   unchecked if one of them begins or ends with a route that covers a single interval and avoids every
   counter in doubt and every counter of the clock's bad loops, and its offset comes from the shortest
-  such route. Only if there's none is it unavailable.
-- No unchecked offset comes from a counter that was in any clock's bad loop and in no good one. Doubt
-  is given as the reason exactly when the clock would otherwise have had an unchecked offset.
+  such route. Only if there's none is it unavailable, or given a last resort.
+- No unchecked offset comes from a counter that was in any clock's bad loop and in no good one, and
+  that includes last resorts. Doubt is given as the reason exactly when the clock would otherwise have
+  had an unchecked offset that isn't a last resort.
+- A last resort is only given if the plan asks, and only to a clock whose routes disagree. On the same
+  measurements, asking changes no other clock. It's one of that clock's own direct readings: the first
+  that has the median's value and whose counter isn't in doubt. If there's such a reading, the clock
+  gets it. Every direct reading counts toward the median, and no other does. That each counts just
+  once, and that "first" follows the report's order, are only tested.
+- A last resort is marked as one in its row of the table and in its JSON entry, and no other clock's
+  entry has `is_last_resort`.
 - An offset's routes are parts of one loop that this campaign measured, and have that loop's round.
   Each raw reading is what its counter answered for that loop's gate. No round's loops are left out,
   and a loop is judged from all of its usable readings.
@@ -198,9 +229,11 @@ Real instruments would provide the two ports in src/instruments.stet, as src/ben
   rounds don't overlap.
 - That zeroing measures all the counters that are still to be judged at once, lists every attempt, and
   ends before any loop begins. That the schedule is then the one for the counters that passed.
+- That `last_resort` changes nothing that's measured.
 - How many good and bad loops the report says that a counter was in.
 - How long an instrument is given to answer.
 - That the shorter of its two routes gives a cross-checked offset.
 - The reading of the two files, the stand-ins and the exit codes.
 
-The tests include lost and late calls, and campaigns of 3,000 clocks with and without zeroing.
+The tests include lost and late calls, and campaigns of 3,000 clocks with and without zeroing, and
+with last resorts.
