@@ -170,60 +170,79 @@ Everything is optional, and whatever is left out is perfect.
 Real instruments would provide the two ports in src/instruments.stet, as src/bench.stet does.
 
 ## What's proved
-- A counter's answer, if it comes in time, becomes a reading exactly when its switch, asked afterward,
-  says that it was on the right pair and had settled before the reading began. The instruments' times
-  are trusted.
+A loop has a *leg* for each pair of clocks that it compares. A *route* is the part of a loop that leads
+from the reference to a clock, or from that clock back. A clock's loops are those with a leg to it.
+
+These rules take the plan as it was read, and trust the times that the instruments give. They cover what
+the report is made from. Reading the files, and writing the report as text or JSON, are only tested.
+
+**Readings**
+- A reading is what its own counter answered for that loop's gate. It's only used if its switch, asked
+  afterward, says that it was on the right pair and had settled before the reading began.
+- An answer that comes in time and passes that check is accepted as a reading. That every accepted
+  reading then reaches its loop is only tested.
+- No counter is on two legs in a round, and no switch is asked for any pair but its leg's.
+
+**Loops**
 - A loop is judged exactly when it's complete, has a different counter on each leg, and its readings
   cover the same interval. Its sum is exact, and it's good exactly when that's within the tolerance.
-- An offset is cross-checked only when two routes between the clock and the reference share no
-  counter, cover the same interval and agree within the tolerance.
-- Whatever one counter says, if the others are exactly right then a cross-checked offset is within
-  the tolerance of the truth. Their noise, and that in their zeros, can add to that. Two faulty counters
-  whose errors cancel make a good loop, and its wrong offsets are called cross-checked.
-- Every clock in the plan gets the best status that its loops allow, which are all those with a leg
-  to it. It's cross-checked exactly when one of them is good and passes through it. Otherwise it's
-  unchecked if one of them begins or ends with a route that covers a single interval and avoids every
-  counter in doubt and every counter of the clock's bad loops, and its offset comes from the shortest
-  such route. Only if there's none is it unavailable, or given a last resort.
-- No unchecked offset comes from a counter that was in any clock's bad loop and in no good one, and
-  that includes last resorts. Doubt is given as the reason exactly when the clock would otherwise have
-  had an unchecked offset that isn't a last resort.
+- No round's loops are left out, and each is judged from all the usable readings recorded for it.
+
+**Offsets**
+- An offset's routes are parts of one loop that this campaign measured, and carry that loop's round.
+- A clock is cross-checked exactly when it's in a good loop. Its two routes then share no counter, cover
+  the same interval and agree within the tolerance.
+- If all the counters but one are exactly right, a cross-checked offset is within the tolerance of the
+  truth. Noise in those counters or their zeros can add to that, and two faulty counters can give a
+  wrong offset, as "Limits" says.
+- Any other clock is unchecked, by its shortest allowed route. A route is *allowed* if it covers a single
+  interval, and uses no counter that's in doubt or was in one of that clock's bad loops. Only a clock
+  with no such route is unavailable, or is given a last resort.
+- No unchecked offset comes from a counter in doubt, and that includes last resorts.
+- A clock's reason is "its routes use a counter in doubt" exactly when doubt alone left it with no
+  allowed route.
+- If no loop was measured, each clock's reason is that the campaign ended first, unless every counter
+  failed its zeroing. Then it's as "Zeroing" says.
+
+**Last resorts**
 - A last resort is only given if the plan asks, and only to a clock whose routes disagree. On the same
-  measurements, asking changes no other clock. It's one of that clock's own direct readings: the first
-  that has the median's value and whose counter isn't in doubt. If there's such a reading, the clock
-  gets it. Every direct reading counts toward the median, and no other does. That each counts just
-  once, and that "first" follows the report's order, are only tested.
-- A last resort is marked as one in its row of the table and in its JSON entry, and no other clock's
-  entry has `is_last_resort`.
-- An offset's routes are parts of one loop that this campaign measured, and have that loop's round.
-  Each raw reading is what its counter answered for that loop's gate. No round's loops are left out,
-  and a loop is judged from all of its usable readings.
-- With zeroing, every leg of a loop is on a counter that passed, and its reading is exactly the raw one
-  minus that counter's own zero. Without zeroing, it's the raw one.
+  measurements, asking changes no other clock.
+- The median is that of all the clock's direct readings, and no others. That each counts just once is
+  only tested.
+- The clock gets the first direct reading that has the median's value and whose counter isn't in doubt,
+  if there is one. That "first" follows the report's order is only tested.
+- A last resort is marked in its row of the table and in its JSON entry. No other clock's entry has
+  `is_last_resort`.
+
+**Zeroing**
+- With zeroing, loops use only counters that passed, and each reading is exactly the raw one minus its
+  own counter's zero. Without zeroing, it's the raw one.
 - Once a counter has failed its zeroing, neither it nor its switch is asked anything more.
-- Each reading in a counter's attempts is its own answer, for the reference against itself, after its
-  switch had settled and over exactly a gate that it was asked for. Given its misses and readings, its
-  zero, spread and status are as "Zeroing" says. Sorting its attempts into those is only tested.
-- If no loop was measured, the clocks' reason is as "Zeroing" says if every counter failed, and is
-  otherwise that the campaign ended first.
-- The report is made from those loops and statuses. Writing them as text or JSON is only tested.
-- Signals are caught from before the campaign begins until its report has been written. Which
-  signals, and what they then do, is only tested.
-- No counter is on two legs in a round, and no switch is asked for any pair but its leg's.
-- With at least three counters and a `max_repeats` of at least 3, a campaign only says that it has
-  finished once each clock has had a good loop or, for every counter, a loop without that counter
-  that it shared with no other clock. With zeroing, that holds for any counter, passed or failed, so
-  long as two others passed. That a campaign does finish, that a sound counter passes its zeroing, and
-  that a loop on sound counters is good, are only tested.
-- From its fourth repeat on, a clock is given no counter that's known to be faulty while two
-  others aren't. Counting its repeats, and working out which counters are faulty, are only tested.
-- The program never panics, whatever the files hold or the instruments answer. That doesn't cover
-  running out of memory or being killed, either of which loses the report.
+- A zeroing reading is that counter's own answer for the reference against itself. It was taken after
+  the switch had settled, over exactly a gate that the counter was asked for.
+- A counter's zero, spread and status follow from its readings and misses as "Zeroing" says. Sorting its
+  attempts into readings and misses is only tested.
+
+**Repeats**
+- A campaign doesn't say that it has finished while one counter could be to blame for a clock's having
+  no good loop. Whichever counter you pick, such a clock has been tried alone against the reference
+  without it. This needs a `max_repeats` of at least 3, and two counters besides the one you picked. With
+  zeroing, those two must have passed.
+- From its fourth repeat on, a clock is given no counter that's known to be faulty while two others
+  aren't. Counting its repeats, and working out which counters are faulty, are only tested.
+
+**Getting a report**
+- The program never panics, whatever the files hold or the instruments answer. Running out of memory or
+  being killed still loses the report.
+- Signals are caught from before the campaign begins until its report has been written. Which signals,
+  and what they then do, is only tested.
 
 ## What's only tested
 - That one faulty counter costs no clock, from end to end. Steady faults are tried with exactly the
   repeats in the table above, including in campaigns long enough for a suspicion to lapse, and one
   repeat fewer is shown to lose a clock. Faults that come and go, and dead clocks, are generated.
+- That a campaign finishes, that a sound counter passes its zeroing, and that a loop on sound counters
+  is good.
 - Which counters are suspected, the order of tries and repeats, and when a pair is used again.
 - That measuring stops at the deadline or on a signal, and that a counter's gates in different
   rounds don't overlap.
@@ -233,7 +252,7 @@ Real instruments would provide the two ports in src/instruments.stet, as src/ben
 - How many good and bad loops the report says that a counter was in.
 - How long an instrument is given to answer.
 - That the shorter of its two routes gives a cross-checked offset.
-- The reading of the two files, the stand-ins and the exit codes.
+- The stand-ins and the exit codes.
 
 The tests include lost and late calls, and campaigns of 3,000 clocks with and without zeroing, and
 with last resorts.
