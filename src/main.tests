@@ -637,3 +637,33 @@ test "a counter that was in a bad loop and in no good one gives no last resort" 
       == ["A", "B", "C", "D"].map(clock => "{clock} unavailable the routes disagree")
   })
 }
+
+fn numbered_clocks(count: Size) -> List<Text> { List.filled_by(count, i => "K{i + 1}") }
+
+test "three faulty counters of six cost a long campaign no clock" with scenarios {
+  with_tool(() => {
+    write_plan(numbered_clocks(50), 6, max_repeats: 5)
+    bench =
+      `{"counters": {"c1": {"bias_ps": 400}, "c3": {"bias_ps": 1200}, "c5": {"bias_ps": 2000}}}`
+    written = json_report_on(bench, exit_code: 0)
+    expect fields(json.parse(written).at("clocks"), clock_fields)
+      == List.filled(50, "cross-checked 0")
+  })
+}
+
+test "a counter that recovers gets work again" with scenarios {
+  with_tool(() => {
+    write_plan(numbered_clocks(40), 4, max_repeats: 5)
+    bench = `{"counters": {"c1": {"bias_ps": 400, "step_ps": -400, "step_after": 3}}}`
+    written = json_report_on(bench, exit_code: 0)
+    document = json.parse(written)
+    expect fields(document.at("clocks"), clock_fields) == List.filled(40, "cross-checked 0")
+
+    on_c1 = document.at("loops")
+      .items()
+      .filter(entry => fields(entry.at("measurements"), ["counter"]).has("c1"))
+      .map(entry => (entry.at("round").int(), entry.at("verdict").text() == "good"))
+    expect on_c1[..3] == [(1, false), (2, false), (3, false)]
+    expect on_c1.size > 3 and on_c1[3..].all(((_, is_good)) => is_good)
+  })
+}
