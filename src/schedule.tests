@@ -149,12 +149,21 @@ fn has_pair(teams: [Team], a: Str, b: Str) -> Bool {
   teams.any(team => team.size == 2 and team.has(a) and team.has(b))
 }
 
+// Measures the loop on counters c1, c2, …, each of which follows its cycle in the rack.
+fn play(assignment: Assignment, rack: Rack, round: Size) -> Trial {
+  measurements = assignment.legs("REF").map(leg => {
+    number = leg.counter.trim_prefix("c").to_int() else panic("not a counter of plan_for")
+    Measurement { leg, outcome: outcome_in(round, rack[number - 1], leg) }
+  })
+
+  Trial { ..trial([], round), measurements }
+}
+
 test "from the fourth repeat on, a clock goes through the pairs that aren't known to be faulty" (
   clock_count: FewClocks,
   rack: Rack,
 ) {
   plan = Plan { ..plan_for(clock_count, rack.size), max_repeats: 9 }
-  cycles = Map.of_pairs(List.filled_by(rack.size, i => (plan.counters[i], rack[i])))
   var schedule = Schedule(plan), suspects = Suspects(), tried = Map<Text, List<Team>>()
   for round in 1..=10 * clock_count {
     others = plan.counters.filter(counter => not suspects.has_culprit([counter]))
@@ -171,14 +180,54 @@ test "from the fourth repeat on, a clock goes through the pairs that aren't know
         earlier.push(team)
       }
 
-      var played = trial([], round)
-      for leg in assignment.legs("REF") {
-        cycle = cycles.get(leg.counter) else panic("not a counter of the plan")
-        played.measurements.push(Measurement { leg, outcome: outcome_in(round, cycle, leg) })
-      }
-
+      played = play(assignment, rack, round)
       schedule.record(assignment, played)
       suspects.record(played, judge(played.readings(), "REF", plan.tolerance_ps))
+    }
+  }
+
+  expect schedule.next_round().is_empty()
+}
+
+// How much there is against giving the counter to a clock that has failed on these teams, in the
+// order that NOTES.md gives.
+fn objections(standing: Standing, failed: [Team]) -> (Bool, Bool, Int, Bool) {
+  alone = failed.filter(team => team.size == 2)
+  (
+    failed.size >= 3 and alone.all(team => team.has(standing.counter)),
+    standing.is_faulty,
+    failed.count(team => team.has(standing.counter)),
+    standing.suspicion_count > 0,
+  )
+}
+
+test "however old the suspicions are, no repeat passes over a counter that suits it better" (
+  clock_count: ClockCount,
+  rack: Rack,
+) {
+  plan = plan_for(clock_count, rack.size)
+
+  // Every loop is recorded in `timeless` as if it were in round 1, so no suspicion there can age.
+  var schedule = Schedule(plan), timeless = Suspects()
+  for round in 1..=6 * clock_count {
+    standings = timeless.rank(plan.counters)
+    for assignment in schedule.next_round() {
+      (team, failed) = (assignment.team, assignment.job.failed_teams)
+      shuns_faulty = failed.size >= 4 and standings.count(each => not each.is_faulty) >= 2
+      for taken in standings.filter(each => team.has(each.counter) and not failed.is_empty()) {
+        expect not (shuns_faulty and taken.is_faulty)
+        partners = team.filter(counter => counter != taken.counter)
+        for other in standings {
+          if team.has(other.counter) or (shuns_faulty and other.is_faulty) { continue }
+          if objections(other, failed) < objections(taken, failed) {
+            expect partners.size == 1 and has_pair(failed, partners[0], other.counter)
+          }
+        }
+      }
+
+      played = play(assignment, rack, round)
+      schedule.record(assignment, played)
+      timeless.record(Trial { ..played, round: 1 }, judge(played.readings(), "REF", 10))
     }
   }
 

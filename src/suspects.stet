@@ -13,7 +13,19 @@ pub type Suspects { suspicions: List<Suspicion> }
 
 pub fn Suspects.new() -> Suspects { Suspects { suspicions: [] } }
 
+spec fn Suspects.is_suspected(self, counter: Str) -> Bool {
+  any suspicion in @suspicions { suspicion.counters.has(counter) }
+}
+
 pub fn Suspects.record(edit self, trial: Trial, verdict: Verdict) {
+  // Only a good loop on that counter clears it, and time doesn't.
+  claim every counter: Text {
+    if verdict is not :good(_) or every each in trial.measurements { each.leg.counter != counter } {
+      (@is_suspected(counter) or not (old self).is_suspected(counter))
+        and (@has_culprit([counter]) or not (old self).has_culprit([counter]))
+    }
+  }
+
   team = trial.measurements.map(measurement => measurement.leg.counter)
   match verdict {
     :good(_) => for edit suspicion in @suspicions {
