@@ -51,7 +51,9 @@
 - A counter is known to be faulty once a suspicion rests on it alone: it or its switch lost a reading,
   it was late, or good loops have cleared the other counters of a bad loop. That only guides the
   schedule, and isn't the same as being in doubt.
-- A counter stops being suspected when it's in a good loop, or after ten rounds.
+- A counter stops being suspected when it's in a good loop. For a repeat, every other suspicion counts,
+  however old, and that includes being known to be faulty. For a first try, a suspicion lapses after ten
+  rounds, so a counter that recovers gets work again.
 - With one counter nothing can be cross-checked, and a clock is only repeated if it has no reading.
 - A round isn't begun unless its gate can close before the deadline, and it lasts until then even if
   every instrument fails at once.

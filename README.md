@@ -66,7 +66,9 @@ at least:
 | comes and goes, or some clocks are dead | 3 | 3 | 3 |
 
 From its fourth repeat on, a clock takes no counter that's known to be faulty while at least two others
-aren't. Once every two of those have failed it as a pair, it uses such a pair again.
+aren't. Once every two of those have failed it as a pair, it uses such a pair again. In choosing a
+repeat's counters, every suspicion counts, however old, until good loops have cleared it. For first tries
+a suspicion lapses after ten rounds, so a counter that recovers gets work again.
 
 ## Zeroing
 Every counter has a delay of its own, and loops can't see delays that cancel. To measure them and take
@@ -230,6 +232,8 @@ the report is made from. Reading the files, and writing the report as text or JS
   zeroing, those two must have passed.
 - From its fourth repeat on, a clock is given no counter that's known to be faulty while two others
   aren't. Counting its repeats, and working out which counters are faulty, are only tested.
+- A counter that's suspected, or known to be faulty, stays so for repeats until it's in a good loop. That
+  repeats then prefer other counters is only tested.
 
 **Getting a report**
 - The program never panics, whatever the files hold or the instruments answer. Running out of memory or
@@ -239,8 +243,9 @@ the report is made from. Reading the files, and writing the report as text or JS
 
 ## What's only tested
 - That one faulty counter costs no clock, from end to end. Steady faults are tried with exactly the
-  repeats in the table above, including in campaigns long enough for a suspicion to lapse, and one
-  repeat fewer is shown to lose a clock. Faults that come and go, and dead clocks, are generated.
+  repeats in the table above, including in campaigns long enough for a suspicion to lapse. One
+  repeat fewer is shown to lose a clock, or two fewer with three counters. Faults that come and go, and
+  dead clocks, are generated.
 - That a campaign finishes, that a sound counter passes its zeroing, and that a loop on sound counters
   is good.
 - Which counters are suspected, the order of tries and repeats, and when a pair is used again.

@@ -65,7 +65,7 @@ test "a steady fault costs no clock with just the repeats needed, even once its 
   set_time_limit(120s)
   counter_count = each(3..=6)
 
-  // With 19, 31 or 71 clocks, a lapse falls so that one of these faults needs the last repeat.
+  // With 19, 31 or 71 clocks, first tries go back to the faulty counter as its suspicion lapses.
   clock_count = each(2, 19, 31, 71)
   plan = Plan {
     ..plan_for(clock_count, counter_count),
@@ -80,17 +80,19 @@ test "a steady fault costs no clock with just the repeats needed, even once its 
   if clock_count == 71 { expect campaign.trials.any(trial => trial.round > 12) }
 }
 
-test "with one repeat fewer, a biased counter can cost a clock, but gives no wrong offset" {
-  (clock_count, counter_count) = each((31, 3), (2, 4), (1, 5))
-  plan = Plan {
-    ..plan_for(clock_count, counter_count),
-    max_repeats: repeats_needed(counter_count) - 1,
-  }
-
+test "with too few repeats, a biased counter can cost a clock, but gives no wrong offset" {
+  (clock_count, counter_count, max_repeats) = each((2, 3, 1), (2, 4, 1), (1, 5, 0))
+  plan = Plan { ..plan_for(clock_count, counter_count), max_repeats }
   campaign = run_on(plan, bench_for(plan, [("c1", CounterModel { bias_ps: 11 })]))
   lost = plan.clocks.filter(clock => not campaign.has_true_offset(plan, clock))
   expect not lost.is_empty()
   expect lost.all(clock => campaign.offset(plan, clock) is :unavailable(:routes_disagree))
+}
+
+test "a repeat doesn't go back to a biased counter that first tries have forgotten" {
+  plan = Plan { ..plan_for(31, 3), max_repeats: 2 }
+  campaign = run_on(plan, bench_for(plan, [("c1", CounterModel { bias_ps: 11 })]))
+  expect plan.clocks.all(clock => campaign.has_true_offset(plan, clock))
 }
 
 test "a dead clock is unavailable, and the clock that shared its loop is still checked" {
@@ -106,7 +108,7 @@ test "a loop that a dead clock spoiled doesn't count as a try without the faulty
   plan = Plan { ..plan_for(14, 4), max_repeats: 3 }
   var bench = bench_for(plan, [("c1", CounterModel { fault: :bouncing_switch })])
 
-  // The dead clocks' repeats hold up K13's for so long that c1's suspicion lapses before each one.
+  // The dead clocks' repeats hold up K13's for so long that c1's suspicion is old at each one.
   for n in [1, 2, 3, 4, 6, 7, 8, 9, 10, 14] { bench.clocks["K{n}"] = ClockModel { is_dead: true } }
   expect run_on(plan, bench).has_true_offset(plan, "K13")
 }

@@ -145,9 +145,10 @@ pub fn Schedule.next_round(edit self) -> List<Assignment> {
     }
   }
 
-  standings = @suspects.rank(@plan.counters)
+  recent = @suspects.recent()
+  (lately, ever) = (recent.rank(@plan.counters), @suspects.rank(@plan.counters))
   var round = List<Assignment>(), busy = Set<Text>()
-  while (@next_first_try(standings, busy) else @next_repeat(standings, busy)) is some(assignment) {
+  while (@next_first_try(recent, lately, busy) else @next_repeat(ever, busy)) is some(assignment) {
     decreases @untried.size + @repeats.size
     invariant share_no_counter(round)
     invariant every earlier in round {
@@ -172,7 +173,12 @@ pub fn Schedule.next_round(edit self) -> List<Assignment> {
 }
 
 // A triangle checks two clocks on three counters, so it's preferred to a loop of two counters.
-fn Schedule.next_first_try(edit self, standings: [Standing], busy: Set<Text>) -> Assignment? {
+fn Schedule.next_first_try(
+  edit self,
+  recent: Suspects,
+  standings: [Standing],
+  busy: Set<Text>,
+) -> Assignment? {
   proved require is_permutation(standings.map(standing => standing.counter), @plan.counters)
   claim @plan == old @plan and @recorded == old @recorded
   claim if result is some(assignment) { @can_record(assignment) }
@@ -186,7 +192,7 @@ fn Schedule.next_first_try(edit self, standings: [Standing], busy: Set<Text>) ->
   claim if result is some(assignment) { assignment.job.failed_teams.is_empty() }
 
   if @untried.is_empty() { return none }
-  var team = @sound_team(standings, busy, min(@untried.size + 1, 3))
+  var team = sound_team(recent, standings, busy, min(@untried.size + 1, 3))
   if team.size < 2 {
     // A team that's expected to fail is only used if the round would otherwise be empty.
     if not busy.is_empty() { return none }
@@ -200,7 +206,7 @@ fn Schedule.next_first_try(edit self, standings: [Standing], busy: Set<Text>) ->
 
 // Returns up to `size` of the least suspected free counters, among which none is known to be at
 // fault.
-fn Schedule.sound_team(self, standings: [Standing], busy: Set<Text>, size: Int) -> Team {
+fn sound_team(suspects: Suspects, standings: [Standing], busy: Set<Text>, size: Int) -> Team {
   proved require size > 0 and standings.all_distinct(each => each.counter)
   claim result.size <= size and result.all_distinct(counter => counter) and are_free(result, busy)
   claim every counter in result {
@@ -211,7 +217,7 @@ fn Schedule.sound_team(self, standings: [Standing], busy: Set<Text>, size: Int) 
   for standing in standings {
     if busy.has(standing.counter) { continue }
     team.push(standing.counter)
-    if @suspects.has_culprit(team) { _ = team.pop() }
+    if suspects.has_culprit(team) { _ = team.pop() }
     if team.size == size { break }
   }
 
@@ -275,8 +281,8 @@ fn Job.shuns_faulty(self, standings: [Standing]) -> Bool {
 }
 
 // Whether, after three or more failed loops, the counter was in each that the clock had alone. That
-// outweighs its standing, since a suspicion can lapse, and a fault that comes and goes can clear
-// itself in a good loop and leave sound counters blamed.
+// outweighs its standing, since a fault that comes and goes can clear itself in a good loop and
+// leave sound counters blamed.
 fn Job.keeps_failing_on(self, counter: Str) -> Bool {
   @failed_teams.size >= 3 and @failed_teams.all(team => team.size != 2 or team.has(counter))
 }

@@ -3,19 +3,22 @@
 import ./loops { Trial, Verdict }
 import ./measurement { Measurement }
 
-// A suspicion lapses after this many rounds, so a passing fault doesn't cost a counter for good.
-const rounds_remembered = 10
+// First tries overlook a suspicion after this many rounds, so a counter that recovers gets work
+// again. For repeats it never lapses, since a clock only has a few of those.
+const recent_rounds = 10
 
 // At least one of these counters was at fault in that round.
 type Suspicion { counters: List<Text>, round: Size }
 
-pub type Suspects { suspicions: List<Suspicion> }
+// A suspicion is listed under each of its counters, so a loop only has to look at its own counters'
+// lists, however many have piled up in a long campaign.
+pub type Suspects { by_counter: Map<Text, List<Suspicion>>, latest_round: Size = 0 }
 
-pub fn Suspects.new() -> Suspects { Suspects { suspicions: [] } }
+pub fn Suspects.new() -> Suspects { Suspects { by_counter: Map() } }
 
-spec fn Suspects.is_suspected(self, counter: Str) -> Bool {
-  any suspicion in @suspicions { suspicion.counters.has(counter) }
-}
+fn Suspects.of(self, counter: Str) -> [Suspicion] { @by_counter.get(counter) else [] }
+
+spec fn Suspects.is_suspected(self, counter: Str) -> Bool { not @of(counter).is_empty() }
 
 pub fn Suspects.record(edit self, trial: Trial, verdict: Verdict) {
   // Only a good loop on that counter clears it, and time doesn't.
@@ -26,22 +29,38 @@ pub fn Suspects.record(edit self, trial: Trial, verdict: Verdict) {
     }
   }
 
+  @latest_round = trial.round
   team = trial.measurements.map(measurement => measurement.leg.counter)
   match verdict {
-    :good(_) => for edit suspicion in @suspicions {
-      suspicion.counters.retain(counter => not team.has(counter))
-    }
-    :bad(_) => @suspicions.push(Suspicion { counters: team, round: trial.round })
+    :good(_) => for counter in team { @clear(counter) }
+    :bad(_) => @suspect(team)
     :incomplete | :different_intervals => for measurement in trial.measurements {
-      if is_to_blame(measurement, trial) {
-        @suspicions.push(Suspicion { counters: [measurement.leg.counter], round: trial.round })
-      }
+      if is_to_blame(measurement, trial) { @suspect([measurement.leg.counter]) }
     }
   }
+}
 
-  @suspicions.retain(suspicion => {
-    not suspicion.counters.is_empty() and trial.round - suspicion.round < rounds_remembered
-  })
+fn Suspects.suspect(edit self, counters: [Text]) {
+  suspicion = Suspicion { counters, round: @latest_round }
+  for counter in counters { @by_counter.get_or_insert(counter, []).push(suspicion) }
+}
+
+fn Suspects.clear(edit self, counter: Str) {
+  cleared = @by_counter.swap_remove(counter) else return
+  for partner in Set.of(cleared.flat_map(suspicion => suspicion.counters)) {
+    edit suspicions = @by_counter.get(partner) else continue
+    for edit suspicion in suspicions { suspicion.counters.retain(each => each != counter) }
+  }
+}
+
+// Just the suspicions that first tries go by.
+pub fn Suspects.recent(self) -> Suspects {
+  var by_counter = Map<Text, List<Suspicion>>()
+  for counter, suspicions in @by_counter {
+    by_counter[counter] = suspicions.filter(each => @latest_round - each.round < recent_rounds)
+  }
+
+  Suspects { by_counter, latest_round: @latest_round }
 }
 
 fn is_to_blame(measurement: Measurement, trial: Trial) -> Bool {
@@ -56,7 +75,9 @@ fn is_to_blame(measurement: Measurement, trial: Trial) -> Bool {
 
 // Whether one of these counters is known to be at fault, even if it isn't known which.
 pub fn Suspects.has_culprit(self, team: [Text]) -> Bool {
-  @suspicions.any(suspicion => suspicion.counters.all(counter => team.has(counter)))
+  team.any(member => {
+    @of(member).any(suspicion => suspicion.counters.all(counter => team.has(counter)))
+  })
 }
 
 pub data Standing { counter: Text, is_faulty: Bool, suspicion_count: Int }
@@ -71,7 +92,7 @@ pub fn Suspects.rank(self, counters: [Text]) -> List<Standing> {
   standings = counters.map(counter => Standing {
     counter,
     is_faulty: @has_culprit([counter]),
-    suspicion_count: @suspicions.count(suspicion => suspicion.counters.has(counter)),
+    suspicion_count: @of(counter).size,
   })
 
   standings.sorted_by(standing => (standing.is_faulty, standing.suspicion_count))

@@ -16,12 +16,14 @@ test "good loops clear their counters, until the faulty one is left" {
   expect not suspects.has_culprit(["c1", "c2", "c3"])
 }
 
-test "a suspicion lapses after ten rounds" {
+test "a suspicion is recent for ten rounds, and stands until a good loop clears it" {
   var suspects = Suspects()
   suspects.record(loop_on(["c1", "c2"]), :bad(99))
   suspects.record(loop_on(["c1", "c3"], 10), :good(0))
-  expect suspects.has_culprit(["c2"])
+  expect suspects.recent().has_culprit(["c2"])
   suspects.record(loop_on(["c1", "c3"], 11), :good(0))
+  expect not suspects.recent().has_culprit(["c2"]) and suspects.has_culprit(["c2"])
+  suspects.record(loop_on(["c1", "c2"], 99), :good(0))
   expect not suspects.has_culprit(["c2"])
 }
 
