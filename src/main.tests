@@ -667,3 +667,16 @@ test "a counter that recovers gets work again" with scenarios {
     expect on_c1.size > 3 and on_c1[3..].all(((_, is_good)) => is_good)
   })
 }
+
+test "a cross-checked clock says how many bad loops came before its good one" with scenarios {
+  with_tool(() => {
+    write_plan(["A"], 2, max_repeats: 5)
+    (bad_loops, remark) = each((0, ""), (1, ", after 1 bad loop"), (2, ", after 2 bad loops"))
+    recovering = CounterModel { bias_ps: 400, step_ps: -400, step_after: bad_loops }
+    write_file("bench", json.encode(Bench { counters: Map.of_pairs([("c1", recovering)]) }))
+    run = run_command("plan bench")
+    expect findings_in(run.stdout)
+      == ["A cross-checked 0 ps round {bad_loops + 1} by c1, against 0 ps by c2{remark}"]
+    expect run.exit_code == 0
+  })
+}
