@@ -1,6 +1,6 @@
 // These tests run the real main on a simulated machine.
 import server/scenarios { CommandResult, run_command, start_command, wait, write_file }
-import ./bench { ClockModel, CounterModel }
+import ./bench { ClockModel, CounterModel, Fault }
 
 const plan_file = `{"reference": "REF", "clocks": ["A", "B", "C"], "counters": ["c1", "c2", "c3"],`
   + `"tolerance_ps": 10, "settle_ms": 2000, "gate_ms": 10000, "deadline_ms": 600000}`
@@ -678,5 +678,42 @@ test "a cross-checked clock says how many bad loops came before its good one" wi
     expect findings_in(run.stdout)
       == ["A cross-checked 0 ps round {bad_loops + 1} by c1, against 0 ps by c2{remark}"]
     expect run.exit_code == 0
+  })
+}
+
+type Few = Int where 0 <= it <= 4
+
+// For each counter, how many readings it takes to recover from a bias, and whether it's late.
+type Recoveries = List<(Few, Bool)> where 2 <= it.size <= 6
+
+test "both reports count a clock's bad loops, if it has any and is cross-checked" (
+  more_clocks: Few,
+  max_repeats: Few,
+  recoveries: Recoveries,
+) with scenarios {
+  with_tool(() => {
+    names = numbered_clocks(1 + more_clocks)
+    write_plan(names, recoveries.size, max_repeats)
+    var bench = Bench {}
+    for i, (step_after, is_late) in recoveries {
+      fault: Fault? = if is_late { :late } else { none }
+      bench.counters["c{i + 1}"] = CounterModel { bias_ps: 400, step_ps: -400, step_after, fault }
+    }
+
+    write_file("bench", json.encode(bench))
+    rows = findings_in(run_command("plan bench").stdout)
+    written = run_command("--json plan bench").stdout
+    document = json.parse(written)
+    bad = document.at("loops").items().filter(entry => entry.at("verdict").text() == "bad")
+    for i, name in names {
+      count = bad.count(entry => fields(entry.at("measurements"), ["to"]).has(name))
+      entry = document.at("clocks").item(i)
+      if count > 0 and entry.at("status").text() == "cross-checked" {
+        expect entry.at("bad_loops").json() == "{count}"
+        expect rows[i].ends_with(", after {count.with_noun("bad loop")}")
+      } else {
+        expect entry.get("bad_loops") is none and not rows[i].contains("bad loop")
+      }
+    }
   })
 }
