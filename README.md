@@ -12,7 +12,7 @@ In that example, counter c2 is 400 ps out and the rubidium clock is dead. The re
 this, give or take the noise:
 
     Clock     Status            Offset  Interval          Evidence
-    maser-1   cross-checked   +1200 ps  1.205s to 1.505s  round 3 by c4, against +1197 ps by c5 + c6
+    maser-1   cross-checked   +1200 ps  1.205s to 1.505s  round 3 by c4, against +1197 ps by c5 + c6, after 1 bad loop
     …
     rubidium  unavailable                                 no usable route
 
@@ -30,6 +30,12 @@ the start of the campaign. In JSON, picoseconds are in quotes, so that no reader
 | cross-checked | Two routes to the reference, on different counters, agree within the tolerance. |
 | unchecked | There's a route, but nothing confirms it. Or it's a last resort, if the plan asks for those. |
 | unavailable | There's no usable route, the routes disagree, its routes use a counter in doubt, the campaign ended first, or no counter passed its zeroing. |
+
+**Repeats let noisy counters pass by luck.** One good loop is enough, however many were bad, so a
+cross-checked offset can be further from the truth than the tolerance. Zeroing only catches noise if it
+takes several `readings`. As a warning, a cross-checked clock that was in bad loops says how many. Its
+evidence ends with ", after 1 bad loop", ", after 2 bad loops" and so on. In JSON it has `"bad_loops": 2`,
+and other clocks don't have that field. A lucky first try has no bad loops to show.
 
 A counter is *in doubt* if, over the whole campaign, it was in a bad loop of any clock and in no good
 loop. Their order doesn't matter, and loops that weren't judged don't count. An unchecked offset comes
@@ -197,6 +203,8 @@ the report is made from. Reading the files, and writing the report as text or JS
 - If all the counters but one are exactly right, a cross-checked offset is within the tolerance of the
   truth. Noise in those counters or their zeros can add to that, and two faulty counters can give a
   wrong offset, as "Limits" says.
+- A cross-checked clock's `bad_loops` in JSON is the number of its loops that were bad, and is left out if
+  none was. No other clock has it. The same count in the table's evidence is only tested.
 - Any other clock is unchecked, by its shortest allowed route. A route is *allowed* if it covers a single
   interval, and uses no counter that's in doubt or was in one of that clock's bad loops. Only a clock
   with no such route is unavailable, or is given a last resort.

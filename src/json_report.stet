@@ -23,6 +23,7 @@ data ClockEntry {
   clock: Text,
   status: Text,
   offset_ps: i128? = none,
+  bad_loops: Int? = none,
   is_last_resort: Bool? = none,
   reason: Reason? = none,
   routes: List<RouteEntry> = [],
@@ -83,11 +84,18 @@ fn clock_entry(finding: Finding) -> ClockEntry {
     result.is_last_resort is none
   }
 
+  claim if finding.offset is :cross_checked(_, _) and finding.bad_loops > 0 {
+    result.bad_loops == finding.bad_loops
+  } else {
+    result.bad_loops is none
+  }
+
   entry = ClockEntry { clock: finding.clock, status: report.status(finding.offset) }
   match finding.offset {
     :cross_checked(route, second) => ClockEntry {
       ..entry,
       offset_ps: route.offset_ps(),
+      bad_loops: if finding.bad_loops > 0 { finding.bad_loops } else { none },
       routes: [route_entry(route), route_entry(second)],
     }
     :unchecked(route) => ClockEntry {

@@ -348,8 +348,8 @@ test "the loops catch a counter that steps after its zeroing" with scenarios {
     expect counters_in(run.stdout)[0] == "c1 passed +100 ps 0 ps 0 3"
     expect run.stdout.contains("Round 1: BAD loop, which sums to +400 ps")
     expect findings_in(run.stdout) == [
-      "A cross-checked +700 ps round 4 by c3, against +700 ps by c2",
-      "B cross-checked -300 ps round 5 by c2, against -300 ps by c3",
+      "A cross-checked +700 ps round 4 by c3, against +700 ps by c2, after 2 bad loops",
+      "B cross-checked -300 ps round 5 by c2, against -300 ps by c3, after 2 bad loops",
     ]
 
     expect run.exit_code == 0

@@ -7,7 +7,8 @@ import ./offsets { Offset, Reason, Route, assess, counters_in_doubt, last_resort
 import ./plan { Plan }
 import ./zeroing { Calibration, Failure, Status }
 
-pub data Finding { clock: Text, offset: Offset }
+// `bad_loops` is how many the clock was in. The reports only show it if the clock is cross-checked.
+pub data Finding { clock: Text, offset: Offset, bad_loops: Int = 0 }
 
 pub spec fn trials_of(clock: Str, trials: [Trial]) -> [Trial] {
   trials.filter(trial => trial.visits(clock))
@@ -63,6 +64,12 @@ pub fn findings(plan: Plan, trials: [Trial], calibrations: [Calibration] = []) -
     if trials.is_empty() { finding.offset == :unavailable(why_unreached(calibrations)) }
   }
 
+  claim every finding in result {
+    finding.bad_loops == trials_of(finding.clock, trials).count(trial => {
+      judge(trial.readings(), plan.reference, plan.tolerance_ps) is :bad(_)
+    })
+  }
+
   if trials.is_empty() {
     reason = why_unreached(calibrations)
     return plan.clocks.map(clock => Finding { clock, offset: :unavailable(reason) })
@@ -72,7 +79,11 @@ pub fn findings(plan: Plan, trials: [Trial], calibrations: [Calibration] = []) -
   in_doubt = counters_in_doubt(trials, plan.reference, plan.tolerance_ps)
   plan.clocks.map(clock => {
     own = by_clock.get(clock) else []
-    Finding { clock, offset: offset_of(clock, own, in_doubt, plan) }
+    bad_loops = own.count(trial => {
+      judge(trial.readings(), plan.reference, plan.tolerance_ps) is :bad(_)
+    })
+
+    Finding { clock, offset: offset_of(clock, own, in_doubt, plan), bad_loops }
   })
 }
 
@@ -273,14 +284,24 @@ fn finding_row(finding: Finding) -> List<Text> {
   }
 
   details: List<Text> = match finding.offset {
-    :cross_checked(route, second) =>
-      route_cells(route, ", against {picoseconds(second.offset_ps())} by {counters(second)}")
+    :cross_checked(route, second) => {
+      check = ", against {picoseconds(second.offset_ps())} by {counters(second)}"
+      route_cells(route, check + after_bad_loops(finding.bad_loops))
+    }
     :unchecked(route) => route_cells(route, " alone")
     :last_resort(route) => route_cells(route, " alone, as a last resort")
     :unavailable(reason) => ["", "", reason.message]
   }
 
   [finding.clock, status(finding.offset)] + details
+}
+
+fn after_bad_loops(count: Int) -> Text {
+  match count {
+    0 => ""
+    1 => ", after 1 bad loop"
+    else => ", after {count} bad loops"
+  }
 }
 
 fn route_cells(route: Route, remark: Str) -> List<Text> {

@@ -48,7 +48,7 @@ test "with zeroing, the report has a table of counters, their attempts and the r
     Began at 1970-01-01T00:00:00.000Z. Stopped for the deadline after 9s.
 
     Clock  Status          Offset  Interval  Evidence
-    K1     cross-checked  +100 ps  1s to 2s  round 3 by c1, against +100 ps by c2
+    K1     cross-checked  +100 ps  1s to 2s  round 3 by c1, against +100 ps by c2, after 2 bad loops
 
     Counter  Status        Zero  Spread  Good loops  Bad loops  Reason
     c1       passed      +12 ps    5 ps           1          2
