@@ -717,3 +717,35 @@ test "both reports count a clock's bad loops, if it has any and is cross-checked
     }
   })
 }
+
+// The round and the counters of the route that gives a clock its offset.
+fn route_of(entry: json.Node) -> Text {
+  route = entry.at("routes").item(0)
+  "round {route.at("round").int()} by {route.at("counters").json()}"
+}
+
+test "a reading that was on time gives the unchecked offset, and not a late one" with scenarios {
+  with_tool(() => {
+    write_plan(["A"], 3, max_repeats: 5)
+    bench =
+      `{"counters": {"c1": {"fault": "late", "bias_ps": 400}, "c3": {"fault": "jammed_switch"}}}`
+    written = json_report_on(bench, exit_code: 1)
+    document = json.parse(written)
+    expect fields(document.at("clocks"), clock_fields) == ["unchecked 0"]
+    expect route_of(document.at("clocks").item(0)) == `round 1 by ["c2"]`
+    expect not written.contains("bad_loops")
+  })
+}
+
+test "a longer route that was on time beats a late direct one" with scenarios {
+  with_tool(() => {
+    write_plan(["A", "B"], 3, max_repeats: 0)
+    bench = `{"clocks": {"A": {"offset_ps": 700}, "B": {"offset_ps": -300}},`
+      + `"counters": {"c1": {"fault": "late", "bias_ps": 400}}}`
+    written = json_report_on(bench, exit_code: 1)
+    document = json.parse(written)
+    expect fields(document.at("clocks"), clock_fields) == ["unchecked 700", "unchecked -300"]
+    expect document.at("clocks").items().map(entry => route_of(entry))
+      == [`round 1 by ["c2","c3"]`, `round 1 by ["c3"]`]
+  })
+}
