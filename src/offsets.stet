@@ -86,6 +86,24 @@ pub spec fn was_measured(route: Route, trials: [Trial], reference: Str, clock: S
     and any trial in trials { is_from(route, trial) }
 }
 
+// Whether the route's readings cover exactly their round's gate.
+pub spec fn was_on_time(route: Route, trials: [Trial]) -> Bool {
+  any trial in trials {
+    trial.round == route.round
+      and every reading in route.readings { reading.interval == trial.gate }
+  }
+}
+
+// A route that was on time beats a late one, however long it is. Within either kind, the shorter
+// wins.
+pub spec fn beats(one: Route, other: Route, trials: [Trial]) -> Bool {
+  if was_on_time(one, trials) == was_on_time(other, trials) {
+    one.readings.size < other.readings.size
+  } else {
+    was_on_time(one, trials)
+  }
+}
+
 pub spec fn was_in_bad_loop(
   counter: Str,
   trials: [Trial],
@@ -164,8 +182,7 @@ pub spec fn is_justified(
       and not is_disputed(route, trials, reference, tolerance_ps)
       and not route.uses_any(in_doubt)
       and every other: Route {
-        if was_measured(other, trials, reference, clock)
-            and other.readings.size < route.readings.size {
+        if was_measured(other, trials, reference, clock) and beats(other, route, trials) {
           is_disputed(other, trials, reference, tolerance_ps) or other.uses_any(in_doubt)
         }
       }
