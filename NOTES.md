@@ -31,11 +31,11 @@
 11. Once a counter has failed its zeroing, neither it nor its switch is asked anything more.
 12. A last-resort offset is one of that clock's own direct readings, and is always marked as a last resort.
 13. `last_resort` changes nothing that's measured, and no clock but those whose routes disagree.
+14. No unchecked offset comes from a late route while the clock has an allowed one that's on time.
 
 ## Other rules
 - The tolerance is inclusive, and is the same for a loop of two readings or three.
 - A cross-checked offset is the shorter route's, and not an average.
-- Of equally short routes, the one that was measured first gives an unchecked offset.
 - A last resort is the median of all the clock's direct readings, including those of counters in doubt. Its
   route is the first reading in the report that has that value and whose counter isn't in doubt.
 - First tries get the counters before repeats do.

@@ -39,11 +39,16 @@ and other clocks don't have that field. A lucky first try has no bad loops to sh
 
 A counter is *in doubt* if, over the whole campaign, it was in a bad loop of any clock and in no good
 loop. Their order doesn't matter, and loops that weren't judged don't count. An unchecked offset comes
-from the shortest route that has no counter in doubt, and none from that clock's own bad loops. If
+from an *allowed* route, which has no counter in doubt, and none from that clock's own bad loops. If
 doubt alone leaves a clock without one, its reason is "its routes use a counter in doubt", or
 `counter_in_doubt` in JSON. A sound counter can be in doubt, so some true offsets are lost this way. A
 faulty counter that was in no bad loop, or in a good one, can still give an unchecked offset. A last
 resort is chosen differently, as its section says.
+
+A route is *on time* if its readings cover exactly their round's gate, and is otherwise *late*. An
+unchecked offset only comes from a late route if the clock has no allowed one that's on time, however
+long. Within either kind the shortest wins, and then the first measured. Cross-checks and last resorts
+don't look at lateness.
 
 It exits with 0 if every clock is cross-checked, 1 if any isn't, 2 for bad input, and 3 if the report
 can't be written. After Ctrl-C, SIGTERM or SIGHUP it reports what it has, and ends by that signal.
@@ -154,8 +159,8 @@ still 1. What's measured doesn't change, and nor does any other clock.
   stand-ins some aren't, and fail their zeroing as `late`.
 - One good loop is enough, even on counters that were in bad ones. So two faulty counters whose errors
   cancel, such as +400 and -400 ps, can give wrong offsets that are called cross-checked.
-- A late reading may give an unchecked offset, for the interval that it covered, even if another
-  reading was on time.
+- A late reading can still give an unchecked offset, for the interval that it covered, if no allowed
+  route was on time.
 - A round waits out a silent counter's `timeout_ms`, and no other counter starts anything new
   meanwhile. So a timeout as long as the deadline can cost every later clock.
 - Routes that disagree to the end leave the clock unavailable, unless it gets a last resort. The report
@@ -205,9 +210,11 @@ the report is made from. Reading the files, and writing the report as text or JS
   wrong offset, as "Limits" says.
 - A cross-checked clock's `bad_loops` in JSON is the number of its loops that were bad, and is left out if
   none was. No other clock has it. The same count in the table's evidence is only tested.
-- Any other clock is unchecked, by its shortest allowed route. A route is *allowed* if it covers a single
-  interval, and uses no counter that's in doubt or was in one of that clock's bad loops. Only a clock
-  with no such route is unavailable, or is given a last resort.
+- Any other clock is unchecked, by an allowed route. That's one that covers a single interval, and uses
+  no counter that's in doubt or was in one of that clock's bad loops. Only a clock with no such route is
+  unavailable, or is given a last resort.
+- That route is the shortest allowed one that's on time, or the shortest late one if there's none. That a
+  tie goes to the first measured is only tested.
 - No unchecked offset comes from a counter in doubt, and that includes last resorts.
 - A clock's reason is "its routes use a counter in doubt" exactly when doubt alone left it with no
   allowed route.

@@ -326,11 +326,27 @@ pub fn assess(
   undisputed =
     measured_routes(trials, reference, clock).filter(route => not route.uses_any(disputed))
   allowed = undisputed.filter(route => not route.uses_any(in_doubt))
-  if allowed.min_by(route => route.readings.size) is some(shortest) { return :unchecked(shortest) }
+  if best_route(allowed, trials) is some(best) { return :unchecked(best) }
 
   if not undisputed.is_empty() { return :unavailable(:counter_in_doubt) }
   if trials.all(trial => trial.was_interrupted()) { return :unavailable(:not_reached) }
   :unavailable(if disputed.is_empty() { :no_usable_route } else { :routes_disagree })
+}
+
+// Of routes that are equally good, this takes the first.
+fn best_route(candidates: [Route], trials: [Trial]) -> Route? {
+  proved require every route in candidates { are_simultaneous(route.readings) }
+  claim if result is some(best) {
+    candidates.has(best) and every other in candidates { not beats(other, best, trials) }
+  } else {
+    candidates.is_empty()
+  }
+
+  gates = Set.of(trials.map(trial => (Int(trial.round), trial.gate)))
+  candidates.min_by(route => {
+    is_late = not gates.has((route.round, route.interval()))
+    (is_late, route.readings.size)
+  })
 }
 
 fn measured_routes(trials: [Trial], reference: Str, clock: Str) -> List<Route> {

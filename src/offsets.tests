@@ -66,6 +66,27 @@ test "an unchecked offset takes the shortest route, whichever was measured first
   expect describe("A", [direct, by_way_of_b]) == "103, unchecked"
 }
 
+test "of routes that are all late or all on time, the shortest wins, and then the first" {
+  start = each(1s, 5s)
+  by_way_of_b = trial([reading("c1", "REF", "B", 40, start), reading("c2", "B", "A", 60, start)])
+  first = trial([reading("c3", "A", "REF", -103, start)], round: 2)
+  second = trial([reading("c4", "REF", "A", 104, start)], round: 3)
+  expect describe("A", [by_way_of_b, first, second]) == "103, unchecked"
+}
+
+test "a reading is late unless it covers the gate of its own round" {
+  later_gate = Interval { start: 5s, end: 6s }
+  late = trial([reading("c1", "REF", "A", 100, start: 5s)])
+  on_time = trial([reading("c2", "REF", "A", 104, start: 5s)], round: 2)
+  expect describe("A", [late, Trial { ..on_time, gate: later_gate }]) == "104, unchecked"
+}
+
+test "a late route gives the offset if the one that was on time isn't allowed" {
+  on_time = trial([reading("c3", "REF", "A", 104)])
+  late = trial([reading("c1", "REF", "A", 100, start: 5s)], round: 2)
+  expect describe("A", [on_time, late], [loop_on("c3", "c4", 11)]) == "100, unchecked"
+}
+
 // A loop of another clock, which is bad if its sum is over 10.
 fn loop_on(first: Str, second: Str, sum_ps: Int, second_start: Duration = 1s) -> Trial {
   trial([reading(first, "REF", "Z", sum_ps), reading(second, "Z", "REF", 0, start: second_start)])
