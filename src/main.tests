@@ -142,15 +142,19 @@ test "the most extreme bench still gets a report on every clock" with scenarios 
 }
 
 // Writes a plan for counters c1, c2, …, with a tolerance of 30 ps.
-fn write_plan(names: [Text], counter_count: Size, max_repeats: Int) {
+fn write_plan(
+  names: [Text],
+  counter_count: Size,
+  max_repeats: Int,
+  times: Str = `"settle_ms": 5, "gate_ms": 10, "deadline_ms": 9000, "timeout_ms": 100`,
+) {
   clock_list = names.map(name => json.quote(name)).join(", ")
   counter_list = List.filled_by(counter_count, i => json.quote("c{i + 1}")).join(", ")
   write_file(
     "plan",
     """
       \{"reference": "R", "clocks": [{clock_list}], "counters": [{counter_list}], "tolerance_ps": 30,
-      "settle_ms": 5, "gate_ms": 10, "deadline_ms": 9000, "timeout_ms": 100,
-      "max_repeats": {max_repeats}}
+      {times}, "max_repeats": {max_repeats}}
       """,
   )
 }
@@ -747,5 +751,21 @@ test "a longer route that was on time beats a late direct one" with scenarios {
     expect fields(document.at("clocks"), clock_fields) == ["unchecked 700", "unchecked -300"]
     expect document.at("clocks").items().map(entry => route_of(entry))
       == [`round 1 by ["c2","c3"]`, `round 1 by ["c3"]`]
+  })
+}
+
+test "the last round before the deadline goes to untried clocks, and not to a repeat"
+    with scenarios {
+  with_tool(() => {
+    times = `"settle_ms": 100, "gate_ms": 100, "deadline_ms": 850`
+    write_plan(["A", "B", "C", "D", "E"], 4, max_repeats: 5, times: times)
+    bench = `{"counters": {"c1": {"fault": "jammed_switch"}, "c2": {"fault": "late"},`
+      + `"c3": {"fault": "jammed_switch"}, "c4": {"fault": "late"}}}`
+    written = json_report_on(bench, exit_code: 1)
+    document = json.parse(written)
+    expect not written.contains("not_reached") and document.at("ending").text() == "deadline"
+    expect fields(document.at("clocks"), clock_fields)[2..] == List.filled(3, "unchecked 0")
+    expect [2, 3, 4].map(at => route_of(document.at("clocks").item(at)))
+      == [`round 2 by ["c4"]`, `round 3 by ["c2"]`, `round 3 by ["c4"]`]
   })
 }
