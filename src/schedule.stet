@@ -14,6 +14,8 @@ type Team = List<Text>
 pub type Job { clocks: List<Text>, failed_teams: List<Team> = [] }
   claim @clocks.size == 1 or (@clocks.size == 2 and @failed_teams.size <= 1)
 
+fn Job.is_repeat(self) -> Bool { not @failed_teams.is_empty() }
+
 // A team has a counter for each leg, except that a lab's only counter just measures the first.
 pub type Assignment { job: Job, team: Team }
   claim @team.size == @job.clocks.size + 1 or @team.size == @job.clocks.size == 1
@@ -26,6 +28,7 @@ pub type Schedule {
   suspects: Suspects = Suspects(),
   pub readonly recorded: ProofOnly<List<Trial>> = proof_only([]),
 }
+  claim every job in @repeats { job.is_repeat() }
   claim every job in @repeats { job.is_borne_out(@recorded, @plan) }
   claim every job in @repeats { are_varied(job.failed_teams, @plan.counters) }
   // A triangle is only repeated whole if there are three other counters.
@@ -137,6 +140,9 @@ pub fn Schedule.next_round(edit self) -> List<Assignment> {
   claim every assignment in result { @can_record(assignment) }
   claim every assignment in result { (old self).avoids_known_faults(assignment) }
   claim @plan == old @plan and @recorded == old @recorded
+
+  // No round that leaves a clock untried has a repeat.
+  claim @untried.is_empty() or every assignment in result { not assignment.job.is_repeat() }
 
   // No clock is forgotten.
   claim every clock: Text {

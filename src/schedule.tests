@@ -233,3 +233,25 @@ test "however old the suspicions are, no repeat passes over a counter that suits
 
   expect schedule.next_round().is_empty()
 }
+
+test "whatever the counters do, no round that leaves a clock untried has a repeat" (
+  clock_count: ClockCount,
+  rack: Rack,
+) {
+  plan = plan_for(clock_count, rack.size)
+  var schedule = Schedule(plan), tried = Set<Text>()
+  for round in 1..=clock_count {
+    var has_repeat = false
+    for assignment in schedule.next_round() {
+      for clock in assignment.job.clocks {
+        if not tried.add(clock) { has_repeat = true }
+      }
+
+      schedule.record(assignment, play(assignment, rack, round))
+    }
+
+    expect not has_repeat or tried.size == clock_count
+  }
+
+  expect tried.size == clock_count
+}
