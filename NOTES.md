@@ -32,13 +32,16 @@
 12. A last-resort offset is one of that clock's own direct readings, and is always marked as a last resort.
 13. `last_resort` changes nothing that's measured, and no clock but those whose routes disagree.
 14. No unchecked offset comes from a late route while the clock has an allowed one that's on time.
+15. No repeat is measured in a round that leaves a clock untried.
 
 ## Other rules
 - The tolerance is inclusive, and is the same for a loop of two readings or three.
 - A cross-checked offset is the shorter route's, and not an average.
 - A last resort is the median of all the clock's direct readings, including those of counters in doubt. Its
   route is the first reading in the report that has that value and whose counter isn't in doubt.
-- First tries get the counters before repeats do.
+- A first try only takes counters that are expected to fail if a repeat would have had them, or if the
+  round would otherwise be empty. If fewer clocks wait than that frees counters for, the repeats that
+  have waited longest still run.
 - A loop that couldn't be judged is repeated too, each of its clocks alone against the reference.
 - A bad loop is repeated whole once, if the lab has twice as many counters as it used. Otherwise its
   clocks are repeated alone.

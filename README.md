@@ -76,6 +76,9 @@ at least:
 | spoils every loop that it's in, and no clock is dead | 3 | 2 | 1 |
 | comes and goes, or some clocks are dead | 3 | 3 | 3 |
 
+No round that leaves a clock untried has a repeat. Counters that a repeat would have had go to the waiting
+clock.
+
 From its fourth repeat on, a clock takes no counter that's known to be faulty while at least two others
 aren't. Once every two of those have failed it as a pair, it uses such a pair again. In choosing a
 repeat's counters, every suspicion counts, however old, until good loops have cleared it. For first tries
@@ -241,6 +244,8 @@ the report is made from. Reading the files, and writing the report as text or JS
   attempts into readings and misses is only tested.
 
 **Repeats**
+- The schedule puts no repeat in a round while a clock is still in its queue for first tries. That the
+  queue holds just the clocks that haven't been measured is only tested.
 - A campaign doesn't say that it has finished while one counter could be to blame for a clock's having
   no good loop. Whichever counter you pick, such a clock has been tried alone against the reference
   without it. This needs a `max_repeats` of at least 3, and two counters besides the one you picked. With
@@ -263,7 +268,7 @@ the report is made from. Reading the files, and writing the report as text or JS
   dead clocks, are generated.
 - That a campaign finishes, that a sound counter passes its zeroing, and that a loop on sound counters
   is good.
-- Which counters are suspected, the order of tries and repeats, and when a pair is used again.
+- Which counters are suspected, the order among first tries and among repeats, and when a pair is used again.
 - That measuring stops at the deadline or on a signal, and that a counter's gates in different
   rounds don't overlap.
 - That zeroing measures all the counters that are still to be judged at once, lists every attempt, and

@@ -1,5 +1,5 @@
-// Decides which loops are measured in each round, and on which counters. Every clock has its first
-// try before any repeat takes a counter from it, so a dead clock can't use up the others' time.
+// Decides which loops are measured in each round, and on which counters. No round that leaves a
+// clock untried has a repeat, so a dead clock can't use up the others' time.
 import ./loops { Trial, judge }
 import ./measurement { Leg, Pair }
 import ./plan { Plan }
@@ -46,6 +46,10 @@ pub spec fn share_no_counter(round: [Assignment]) -> Bool {
 // is then left out of a pair among a job's first four teams.
 pub spec fn Schedule.can_record(self, assignment: Assignment) -> Bool {
   are_varied(assignment.job.failed_teams + [assignment.team], @plan.counters)
+    and are_varied(assignment.job.failed_teams, @plan.counters)
+    and (assignment.job.clocks.size == 1
+      or not assignment.job.is_repeat()
+      or @plan.counters.size >= 6)
     and assignment.job.is_borne_out(@recorded, @plan)
     and (assignment.team.size > 1 or @plan.counters.size == 1)
     and every counter in assignment.team { @plan.counters.has(counter) }
@@ -76,6 +80,12 @@ pub spec fn Schedule.is_queued(self, clock: Text) -> Bool {
   @untried.items().has(clock) or any job in @repeats.items() { job.clocks.has(clock) }
 }
 
+spec fn Schedule.waiting(self) -> Int { @untried.size + @repeats.size }
+
+spec fn Schedule.holds(self, clock: Text, round: [Assignment]) -> Bool {
+  @is_queued(clock) or any each in round { each.has_clock(clock) }
+}
+
 pub spec fn Schedule.accounts_for(self, clock: Text) -> Bool {
   @is_queued(clock) or was_tried_enough(clock, @recorded, @plan)
 }
@@ -95,6 +105,10 @@ pub spec fn Assignment.is_met_by(self, legs: [Leg]) -> Bool {
   legs.size == @team.size
     and every i, leg in legs { leg.counter == @team[i] }
     and every i, clock in @job.clocks { legs.get(i) is some(leg) and leg.pair.to == clock }
+}
+
+spec fn has_work(counter: Text, round: [Assignment]) -> Bool {
+  any assignment in round { assignment.team.has(counter) }
 }
 
 spec fn are_free(team: [Text], busy: Set<Text>) -> Bool {
@@ -141,21 +155,19 @@ pub fn Schedule.next_round(edit self) -> List<Assignment> {
   claim every assignment in result { (old self).avoids_known_faults(assignment) }
   claim @plan == old @plan and @recorded == old @recorded
 
-  // No round that leaves a clock untried has a repeat.
+  // Rule 15: no round that leaves a clock untried has a repeat.
   claim @untried.is_empty() or every assignment in result { not assignment.job.is_repeat() }
 
   // No clock is forgotten.
   claim every clock: Text {
-    if (old self).is_queued(clock) {
-      not result.is_empty() and (@is_queued(clock) or any each in result { each.has_clock(clock) })
-    }
+    if (old self).is_queued(clock) { not result.is_empty() and @holds(clock, result) }
   }
 
   recent = @suspects.recent()
   (lately, ever) = (recent.rank(@plan.counters), @suspects.rank(@plan.counters))
   var round = List<Assignment>(), busy = Set<Text>()
   while (@next_first_try(recent, lately, busy) else @next_repeat(ever, busy)) is some(assignment) {
-    decreases @untried.size + @repeats.size
+    decreases @waiting()
     invariant share_no_counter(round)
     invariant every earlier in round {
       every counter in earlier.team { busy.has(counter) }
@@ -166,16 +178,53 @@ pub fn Schedule.next_round(edit self) -> List<Assignment> {
     invariant @plan == old @plan and @recorded == old @recorded and @suspects == old @suspects
     invariant if round.is_empty() { busy.is_empty() }
     invariant every clock: Text {
-      if (old self).is_queued(clock) {
-        @is_queued(clock) or any each in round { each.has_clock(clock) }
-      }
+      if (old self).is_queued(clock) { @holds(clock, round) }
     }
 
     busy.extend(assignment.team)
     round.push(assignment)
   }
 
+  @put_untried_first(edit round)
   round
+}
+
+// Gives the counters of the round's repeats to clocks that are still untried, even though they're
+// expected to fail. The last repeats give way first, so the queue keeps its order.
+fn Schedule.put_untried_first(edit self, edit round: List<Assignment>) {
+  proved require share_no_counter(round) and every each in round { @can_record(each) }
+  claim share_no_counter(round) and every each in round { @can_record(each) }
+  claim terminates
+  claim @plan == old @plan and @recorded == old @recorded and round.size == (old round).size
+  claim every each in round { not each.job.is_repeat() or (old round).has(each) }
+  claim @untried.is_empty() or every each in round { not each.job.is_repeat() }
+  claim every clock: Text {
+    if (old self).holds(clock, old round) { @holds(clock, round) }
+  }
+
+  // While a clock waits, no counter that a repeat gave up stands idle.
+  claim @untried.is_empty() or every counter: Text {
+    if has_work(counter, old round) { has_work(counter, round) }
+  }
+
+  while not @untried.is_empty() {
+    decreases @untried.size
+    invariant share_no_counter(round) and every each in round { @can_record(each) }
+    invariant @plan == old @plan and @recorded == old @recorded and round.size == (old round).size
+    invariant every each in round { not each.job.is_repeat() or (old round).has(each) }
+    invariant every clock: Text {
+      if (old self).holds(clock, old round) { @holds(clock, round) }
+    }
+
+    invariant @untried.is_empty() or every counter: Text {
+      if has_work(counter, old round) { has_work(counter, round) }
+    }
+
+    at = round.find_last_where(each => each.job.is_repeat()) else return
+    Assignment { job, team } = round.remove(at)
+    @repeats.push_front(job)
+    round.push(@first_try_on(team))
+  }
 }
 
 // A triangle checks two clocks on three counters, so it's preferred to a loop of two counters.
@@ -195,19 +244,29 @@ fn Schedule.next_first_try(
   }
 
   claim if result is some(assignment) { are_free(assignment.team, busy) }
-  claim if result is some(assignment) { assignment.job.failed_teams.is_empty() }
+  claim if result is some(assignment) { not assignment.job.is_repeat() }
+  claim @waiting() <= (old self).waiting() - if result is none { 0 } else { 1 }
 
   if @untried.is_empty() { return none }
   var team = sound_team(recent, standings, busy, min(@untried.size + 1, 3))
   if team.size < 2 {
-    // A team that's expected to fail is only used if the round would otherwise be empty.
+    // A team that's expected to fail is only chosen if the round would otherwise be empty.
     if not busy.is_empty() { return none }
     team = standings.first_items(2).map(standing => standing.counter)
   }
 
+  @first_try_on(team)
+}
+
+// Takes as many untried clocks as the team can measure. A last clock only needs two of its
+// counters.
+fn Schedule.first_try_on(edit self, team: [Text]) -> Assignment {
+  proved require not @untried.is_empty()
+  proved require 1 <= team.size <= 3 and team.all_distinct(counter => counter)
+
   var clocks: List<Text> = [@untried.pop_front() else never]
-  if team.size == 3 { clocks.push(@untried.pop_front() else never) }
-  Assignment { job: Job { clocks }, team }
+  if team.size == 3 and @untried.pop_front() is some(second) { clocks.push(second) }
+  Assignment { team: team.first_items(clocks.size + 1), job: Job { clocks } }
 }
 
 // Returns up to `size` of the least suspected free counters, among which none is known to be at
@@ -245,6 +304,8 @@ fn Schedule.next_repeat(edit self, standings: [Standing], busy: Set<Text>) -> As
   claim if result is some(assignment) and assignment.job.shuns_faulty(standings) {
     are_not_faulty(assignment.team, standings)
   }
+
+  claim @waiting() <= (old self).waiting() - if result is none { 0 } else { 1 }
 
   job = try @repeats.first()
   ranked = job.rank(standings, busy)

@@ -51,6 +51,14 @@ test "every clock has its first try before any has a second" {
     == ["K1 on c1 c2", "K2 on c1 c2", "K1 on c1 c2", "K2 on c1 c2"]
 }
 
+// By the fifth round, every three of the counters have failed together.
+test "a repeat's counters go to a waiting clock, and it only runs beside the last first try" {
+  biased = ["c1", "c2", "c3", "c4"]
+  expect rounds(plan_for(9, 4), biased)[4] == "K9 on c1 c2, K1 on c4 c3"
+  expect rounds(plan_for(11, 4), biased)[4..6]
+    == ["K9 on c1 c2, K10 on c3 c4", "K11 on c1 c3, K1 on c4 c2"]
+}
+
 test "a lab's only counter measures each clock once, since a repeat couldn't check it" {
   expect rounds(plan_for(2, 1)) == ["K1 on c1", "K2 on c1"]
 }
