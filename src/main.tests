@@ -769,3 +769,30 @@ test "the last round before the deadline goes to untried clocks, and not to a re
       == [`round 2 by ["c4"]`, `round 3 by ["c2"]`, `round 3 by ["c4"]`]
   })
 }
+
+// Runs A and B on counters with these biases, and returns each one's status, offset and bad loops.
+fn two_clocks_on(biases_ps: [Int], max_repeats: Int, exit_code: u8) -> List<Text> {
+  write_plan(["A", "B"], biases_ps.size, max_repeats)
+  var bench = Bench {}
+  for i, bias_ps in biases_ps { bench.counters["c{i + 1}"] = CounterModel { bias_ps } }
+  written = json_report_on(json.encode(bench), exit_code)
+  entries = json.parse(written).at("clocks")
+  found = fields(entries, clock_fields)
+  List.filled_by(2, i => "{found[i]}, {entries.item(i).at("bad_loops").opt_int() else 0} bad")
+}
+
+test "one repeat is enough if any three of the other counters make a good loop" with scenarios {
+  with_tool(() => {
+    expect two_clocks_on([400, 10, 10, 10, 10, 10], max_repeats: 1, exit_code: 0)
+      == ["cross-checked 10, 1 bad", "cross-checked -10, 1 bad"]
+  })
+}
+
+test "it takes three repeats if only two of the other counters make a good loop" with scenarios {
+  with_tool(() => {
+    expect two_clocks_on([12, 12, 12, 400], max_repeats: 2, exit_code: 1)
+      == ["cross-checked 12, 2 bad", "unavailable routes_disagree, 0 bad"]
+    expect two_clocks_on([12, 12, 12, 400], max_repeats: 3, exit_code: 0)
+      == ["cross-checked 12, 2 bad", "cross-checked 12, 3 bad"]
+  })
+}
