@@ -80,6 +80,35 @@ test "a steady fault costs no clock with just the repeats needed, even once its 
   if clock_count == 71 { expect campaign.trials.any(trial => trial.round > 12) }
 }
 
+// With a tolerance of 10 ps, any two of these make a good loop, but three may not.
+type SmallBias = Int where -5 <= it <= 5
+type SoundBiases = List<SmallBias> where 2 <= it.size <= 6
+type ManyClocks = Int where 1 <= it <= 40
+
+test "one or two repeats are enough if all the other counters' loops are good, and otherwise three" (
+  clock_count: ManyClocks,
+  biases_ps: SoundBiases,
+  fault: Fault?,
+) {
+  sorted = biases_ps.sorted()
+  are_threes_good = sorted.first_items(3).sum() >= -10 and sorted.last_items(3).sum() <= 10
+  counter_count = biases_ps.size + 1
+  plan = Plan {
+    ..plan_for(clock_count, counter_count),
+    max_repeats: if are_threes_good { repeats_needed(counter_count) } else { 3 },
+    timeout: 6s,
+  }
+
+  var models = biases_ps.map(bias_ps => CounterModel { bias_ps })
+  models.insert(Sim.below(counter_count), CounterModel { bias_ps: 21, fault })
+  counters = List.filled_by(counter_count, i => (plan.counters[i], models[i]))
+  campaign = run_on(plan, bench_for(plan, counters))
+  for clock in plan.clocks {
+    expect campaign.offset(plan, clock) is :cross_checked(route, _)
+      and (route.offset_ps() - true_offset(clock, route.interval())).abs() <= 5
+  }
+}
+
 test "with too few repeats, a biased counter can cost a clock, but gives no wrong offset" {
   (clock_count, counter_count, max_repeats) = each((2, 3, 1), (2, 4, 1), (1, 5, 0))
   plan = Plan { ..plan_for(clock_count, counter_count), max_repeats }

@@ -40,7 +40,8 @@ pub fn plan_for(clock_count: Size, counter_count: Size) -> Plan {
   }
 }
 
-// The repeats that rule 5 needs, if the faulty counter spoils every loop that it's in.
+// The repeats that rule 5 needs, if the faulty counter spoils every loop that it's in, and every
+// other loop is good.
 pub table repeats_needed(counter_count: Int) -> Int {
   3    => 3
   4    => 2
