@@ -14,11 +14,12 @@
 4. An offset is called cross-checked only when two routes that share no measurement agree within
    the tolerance.
 5. A bad loop is repeated on other counters, so one faulty counter doesn't cost me a clock. That needs
-   three counters or more, that clock and the reference to work, other counters that agree within the
-   tolerance, time before the deadline, and a `max_repeats` of at least 3. If every clock works and
-   the fault spoils every loop that it's in, 2 is enough with four counters, and 1 with more. With
-   zeroing, this holds whether or not zeroing catches that counter. The others have to pass, and it's
-   their corrected readings that have to agree.
+   three counters or more, that clock and the reference to work, every two of the other counters to make
+   a good loop, time before the deadline, and a `max_repeats` of at least 3. Fewer are only enough if
+   every clock works, the fault spoils every loop that it's in, and every loop on the other counters,
+   of two or of three, is good. Then 2 is enough with four counters, and 1 with more. With zeroing,
+   this holds whether or not zeroing catches that counter. The others have to pass, and it's their
+   corrected readings that have to make good loops.
 6. No counter is asked to measure two pairs at once.
 7. Measuring stops by the deadline and I get a report on every clock, whatever the instruments do. A
    signal stops the measuring, and never the report, unless it's a Ctrl-C after an earlier signal.

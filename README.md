@@ -68,13 +68,17 @@ It waits until all of the report has been read, unless you follow the signal wit
 | `last_resort` | Whether a clock whose routes disagree gets an offset anyway, as below (default false) |
 
 One faulty counter costs no working clock if the lab has three counters or more, the reference works,
-the other counters agree within the tolerance, there's time before the deadline, and `max_repeats` is
+every two of the other counters make a good loop, there's time before the deadline, and `max_repeats` is
 at least:
 
-| The fault | 3 counters | 4 counters | 5 or more |
+| If | 3 counters | 4 counters | 5 or more |
 |-|-|-|-|
-| spoils every loop that it's in, and no clock is dead | 3 | 2 | 1 |
-| comes and goes, or some clocks are dead | 3 | 3 | 3 |
+| the fault spoils every loop that it's in, no clock is dead, and every loop on the other counters is good | 3 | 2 | 1 |
+| the fault comes and goes, some clocks are dead, or three of the other counters can make a bad loop | 3 | 3 | 3 |
+
+So one or two repeats are only enough if every loop on the other counters, of two or of three, is good. If
+only every two of them make a good loop, it takes 3. With a tolerance of 30 ps, for example, counters that
+are each 12 ps high are good in twos, but bad in threes.
 
 No round that leaves a clock untried has a repeat. Counters that a repeat would have had go to the waiting
 clock.
@@ -104,7 +108,7 @@ is made up in an extra round.
 
 The campaign runs as if the plan listed only the counters that passed, and each reading has its
 counter's zero taken off. One faulty counter still costs no working clock on the conditions above,
-whether or not zeroing catches it. The others have to pass, and to agree once they're corrected.
+whether or not zeroing catches it. The others have to pass, and their loops are judged once corrected.
 
     tmp/main example/zeroing-plan.json example/bench.json
 
@@ -264,8 +268,8 @@ the report is made from. Reading the files, and writing the report as text or JS
 ## What's only tested
 - That one faulty counter costs no clock, from end to end. Steady faults are tried with exactly the
   repeats in the table above, including in campaigns long enough for a suspicion to lapse. One
-  repeat fewer is shown to lose a clock, or two fewer with three counters. Faults that come and go, and
-  dead clocks, are generated.
+  repeat fewer is shown to lose a clock, or two fewer with three counters. Faults that come and go, dead
+  clocks, and other counters that are slightly off are generated.
 - That a campaign finishes, that a sound counter passes its zeroing, and that a loop on sound counters
   is good.
 - Which counters are suspected, the order among first tries and among repeats, and when a pair is used again.
