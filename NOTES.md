@@ -1,11 +1,7 @@
 # Notes
 
 ## Open questions
-- May a last resort come from a counter in doubt? A last resort is an unchecked offset, so rule 8 forbids
-  it, and the ticket for `last_resort` doesn't mention that rule. I kept the rule: if every reading with the
-  median's value is from a counter in doubt, the clock stays unavailable with "the routes disagree". So a
-  campaign with no good loop at all seldom gets a last resort. If you want the number even then, rule 8
-  needs an exception.
+None.
 
 ## Rules that must always hold
 1. A reading that was taken while its switch was settling is never used.
@@ -24,7 +20,7 @@
 7. Measuring stops by the deadline and I get a report on every clock, whatever the instruments do. A
    signal stops the measuring, and never the report, unless it's a Ctrl-C after an earlier signal.
 8. No unchecked offset comes from a counter that was in a bad loop and in no good one. That includes a
-   last resort.
+   last resort, though that counter's readings count toward the median.
 9. A clock is only unavailable if it has no good loop, and no route that avoids both the counters in
    doubt and those of its own bad loops.
 10. With zeroing, every reading in a loop comes from a counter that passed, and is exactly its raw
@@ -38,8 +34,6 @@
 ## Other rules
 - The tolerance is inclusive, and is the same for a loop of two readings or three.
 - A cross-checked offset is the shorter route's, and not an average.
-- A last resort is the median of all the clock's direct readings, including those of counters in doubt. Its
-  route is the first reading in the report that has that value and whose counter isn't in doubt.
 - A first try only takes counters that are expected to fail if a repeat would have had them, or if the
   round would otherwise be empty. If fewer clocks wait than that frees counters for, the repeats that
   have waited longest still run.
@@ -55,9 +49,8 @@
 - A counter is known to be faulty once a suspicion rests on it alone: it or its switch lost a reading,
   it was late, or good loops have cleared the other counters of a bad loop. That only guides the
   schedule, and isn't the same as being in doubt.
-- A counter stops being suspected when it's in a good loop. For a repeat, every other suspicion counts,
-  however old, and that includes being known to be faulty. For a first try, a suspicion lapses after ten
-  rounds, so a counter that recovers gets work again.
+- A counter stops being suspected when it's in a good loop. Until then a repeat counts every suspicion,
+  however old, and that includes being known to be faulty. A first try counts those of the last ten rounds.
 - With one counter nothing can be cross-checked, and a clock is only repeated if it has no reading.
 - A round isn't begun unless its gate can close before the deadline, and it lasts until then even if
   every instrument fails at once.
