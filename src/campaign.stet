@@ -5,7 +5,7 @@ import ./instruments { Counters, Switches, Timebase }
 import ./loops { Trial }
 import ./measurement { Interval, Leg, Measurement, Outcome, Pair, Problem, admit }
 import ./plan { Plan }
-import ./schedule { Schedule, got_past, was_tried_enough }
+import ./schedule { Assignment, Schedule, got_past, share_no_counter, was_tried_enough }
 import ./zeroing { Calibration, Rules }
 
 // A gate is set at least this far ahead, so that every counter is armed before it opens.
@@ -258,13 +258,21 @@ fn run_rounds(
     if assignments.is_empty() { return true }
     if not has_time_for_a_round(plan, timebase) { return false }
 
-    loops = assignments.map(each => each.legs(plan.reference))
+    loops = legs_of(assignments, plan.reference)
     results = run_loops(plan, zeros, timebase, round, loops)
     schedule.record_round(assignments, results)
     trials.append(results)
     if tasks.is_canceled() { return false }
     round += 1
   }
+}
+
+fn legs_of(round: [Assignment], reference: Str) -> List<List<Leg>> {
+  proved require share_no_counter(round)
+  claim has_one_job_each(result)
+  claim result.size == round.size and every i, legs in result { round[i].is_met_by(legs) }
+
+  round.map(each => each.legs(reference))
 }
 
 fn has_time_for_a_round(plan: Plan, timebase: Timebase) -> Bool {
