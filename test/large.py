@@ -35,7 +35,10 @@ def run_and_audit(models, **plan_extras):
     report = run(models, 0, **plan_extras)
 
     measurements = {}
+    loops_of = {clock: [] for clock in truth}
     for loop in report["loops"]:
+        for measurement in loop["measurements"][:-1]:
+            loops_of[measurement["to"]].append(loop)
         for measurement in loop["measurements"]:
             key = (loop["round"], measurement["counter"])
             assert key not in measurements, f"two jobs at once: {key}"
@@ -44,10 +47,14 @@ def run_and_audit(models, **plan_extras):
             assert int(loop["sum_ps"]) == sum(int(m["difference_ps"]) for m in loop["measurements"])
 
     assert any(loop["verdict"] == "bad" for loop in report["loops"])
+    last_first_try = max(loops[0]["round"] for loops in loops_of.values())
+    assert all(loop["round"] >= last_first_try for loops in loops_of.values() for loop in loops[1:])
     assert [entry["clock"] for entry in report["clocks"]] == list(truth)
     for entry in report["clocks"]:
         assert entry["status"] == "cross-checked", entry
         assert int(entry["offset_ps"]) == truth[entry["clock"]], entry
+        bad_loops = sum(loop["verdict"] == "bad" for loop in loops_of[entry["clock"]])
+        assert entry.get("bad_loops") == (bad_loops or None), entry
         one, other = entry["routes"]
         assert not set(one["counters"]) & set(other["counters"]), entry
         for route in (one, other):
