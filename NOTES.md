@@ -1,8 +1,5 @@
 # Notes
 
-## Open questions
-None.
-
 ## Rules that must always hold
 1. A reading that was taken while its switch was settling is never used.
 2. A loop is judged only from readings that cover the same interval.
@@ -19,17 +16,18 @@ None.
 6. No counter is asked to measure two pairs at once.
 7. Measuring stops by the deadline and I get a report on every clock, whatever the instruments do. A
    signal stops the measuring, and never the report, unless it's a Ctrl-C after an earlier signal.
-8. No unchecked offset comes from a counter that was in a bad loop and in no good one. That includes a
-   last resort, though that counter's readings count toward the median.
-9. A clock is only unavailable if it has no good loop, and no route that avoids both the counters in
-   doubt and those of its own bad loops.
+8. An unchecked offset comes from an allowed route, which avoids both the counters in doubt (those that
+   were in a bad loop and in no good one) and the counters of that clock's own bad loops. It's only a late
+   route if no allowed one was on time. A clock is only unavailable if it has no good loop and no allowed
+   route.
+9. A last resort is the one exception to rule 8, and even it never comes from a counter in doubt, though
+   that counter's readings count toward the median. It's one of that clock's own direct readings, and is
+   always marked. Asking for last resorts changes nothing that's measured, and no clock but those whose
+   routes disagree.
 10. With zeroing, every reading in a loop comes from a counter that passed, and is exactly its raw
-    reading minus that counter's own zero.
-11. Once a counter has failed its zeroing, neither it nor its switch is asked anything more.
-12. A last-resort offset is one of that clock's own direct readings, and is always marked as a last resort.
-13. `last_resort` changes nothing that's measured, and no clock but those whose routes disagree.
-14. No unchecked offset comes from a late route while the clock has an allowed one that's on time.
-15. No repeat is measured in a round that leaves a clock untried.
+    reading minus that counter's own zero. Once a counter has failed, neither it nor its switch is asked
+    anything more.
+11. No repeat is measured in a round that leaves a clock untried.
 
 ## Other rules
 - The tolerance is inclusive, and is the same for a loop of two readings or three.

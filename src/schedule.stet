@@ -155,7 +155,7 @@ pub fn Schedule.next_round(edit self) -> List<Assignment> {
   claim every assignment in result { (old self).avoids_known_faults(assignment) }
   claim @plan == old @plan and @recorded == old @recorded
 
-  // Rule 15: no round that leaves a clock untried has a repeat.
+  // Rule 11: no round that leaves a clock untried has a repeat.
   claim @untried.is_empty() or every assignment in result { not assignment.job.is_repeat() }
 
   // No clock is forgotten.
