@@ -27,12 +27,16 @@ pub fn trial(readings: [Reading], round: Size = 1) -> Trial {
   Trial { round, gate: Interval { start: 1s, end: 2s }, measurements }
 }
 
+pub fn numbered_clocks(count: Size) -> List<Text> { List.filled_by(count, i => "K{i + 1}") }
+
+pub fn numbered_counters(count: Size) -> List<Text> { List.filled_by(count, i => "c{i + 1}") }
+
 // A plan for clocks K1, K2, … on counters c1, c2, …, with time to spare.
 pub fn plan_for(clock_count: Size, counter_count: Size) -> Plan {
   Plan {
     reference: "REF",
-    clocks: List.filled_by(clock_count, i => "K{i + 1}"),
-    counters: List.filled_by(counter_count, i => "c{i + 1}"),
+    clocks: numbered_clocks(clock_count),
+    counters: numbered_counters(counter_count),
     tolerance_ps: 10,
     settle: 2s,
     gate: 10s,

@@ -1,21 +1,260 @@
-// These tests run the real main on a simulated machine.
+// These tests run the real main on a simulated machine. Each describes a `PlanFile` and a
+// `BenchFile`, and most then call `text_report_on` or `json_report_on`. The helpers come first, and
+// then the tests by subject, so put a new test under the heading that it belongs to.
 import server/scenarios { CommandResult, run_command, start_command, wait, write_file }
 import ./bench { ClockModel, CounterModel, Fault }
+import ./helpers { numbered_clocks, numbered_counters }
+
+// ---- Writing a plan and a bench
+
+// These records aren't the program's own, so they hold it to the names that README.md gives the
+// fields. A field that's none is left out of the file, and gets the program's default.
+data PlanFile is Json {
+  reference: Text = "R",
+  clocks: List<Text>,
+  counters: List<Text>,
+  tolerance_ps: Int = 30,
+  settle_ms: Int = 5,
+  gate_ms: Int = 10,
+  deadline_ms: Int = 8000,
+  timeout_ms: Int? = none,
+  max_repeats: Int? = none,
+  zeroing: ZeroingFields? = none,
+  last_resort: Bool? = none,
+}
+
+data ZeroingFields { readings: Int, max_spread_ps: Int = 20, max_delay_ps: Int = 1000 }
+
+data BenchFile is Json { clocks: Map<Text, ClockFields>?, counters: Map<Text, CounterFields>? }
+
+data ClockFields { offset_ps: Int? = none, drift_ps_per_s: Int? = none, is_dead: Bool? = none }
+
+data CounterFields {
+  bias_ps: Int? = none,
+  noise_ps: Int? = none,
+  fault: Text? = none,
+  step_ps: Int? = none,
+  step_after: Int? = none,
+}
+
+fn BenchFile.new(
+  clocks: [(Text, ClockFields)] = [],
+  counters: [(Text, CounterFields)] = [],
+) -> BenchFile {
+  BenchFile {
+    clocks: if clocks.is_empty() { none } else { Map.of_pairs(clocks) },
+    counters: if counters.is_empty() { none } else { Map.of_pairs(counters) },
+  }
+}
+
+fn offset(offset_ps: Int) -> ClockFields { ClockFields { offset_ps } }
+
+fn biased(bias_ps: Int) -> CounterFields { CounterFields { bias_ps } }
+
+const dead = ClockFields { is_dead: true }
+const silent = CounterFields { fault: "silent" }
+const late = CounterFields { fault: "late" }
+const jammed = CounterFields { fault: "jammed_switch" }
+const bouncing = CounterFields { fault: "bouncing_switch" }
+
+// Each round takes 12 s, which leaves time to send a signal in the middle of one.
+const slow_plan = PlanFile {
+  clocks: ["A", "B", "C"],
+  counters: numbered_counters(3),
+  tolerance_ps: 10,
+  settle_ms: 2000,
+  gate_ms: 10_000,
+  deadline_ms: 600_000,
+}
+
+// ---- Running the program
+
+// Runs a test's own commands on a machine that has the files `plan` and `bench`.
+fn with_files(plan: PlanFile, bench: BenchFile, scene: fn()) {
+  (plan_text, bench_text) = (json.encode(plan), json.encode(bench))
+  scenarios.run(main, autostart: false, files: [("plan", plan_text), ("bench", bench_text)], scene)
+}
+
+fn run_on(plan: PlanFile, bench: BenchFile, arguments: Str = "plan bench") -> CommandResult {
+  var run = CommandResult {}
+  with_files(plan, bench, () => run = run_command(arguments))
+  run
+}
+
+fn text_report_on(plan: PlanFile, bench: BenchFile, exit_code: u8) -> Text {
+  run = run_on(plan, bench)
+  expect run.exit_code == exit_code and run.stderr == ""
+  run.stdout
+}
+
+fn json_report_on(plan: PlanFile, bench: BenchFile, exit_code: u8) -> json.Tree {
+  run = run_on(plan, bench, "--json plan bench")
+  expect run.exit_code == exit_code and run.stderr == ""
+  json.parse(run.stdout).tree()
+}
+
+// ---- Reading a report
+
+// The text report's tables, in their order. It only has one of counters if the plan has zeroing.
+type Table = clocks | counters
+
+// The rows of one of the text report's tables, without their padding or intervals.
+fn rows(output: Str, of: Table) -> List<Text> {
+  lines = output.split_text("\n\n").get(1 + Int(of)) else panic("the report has no such table")
+  lines.lines()[1..].map(line => {
+    var words = line.words().list()
+    if words.find("to") is some(at) { words.remove_range(at - 1, at + 2) }
+    words.join(" ")
+  })
+}
+
+// For each item of a list in the JSON report, the values of those of these fields that it has. A
+// value that isn't a string comes with its name, as in `bad_loops=2`.
+fn fields(list: json.Node, names: [Str]) -> List<Text> {
+  list.items().map(item => {
+    values = names.filter_map(name => {
+      value = try item.get(name)
+      if value.as_text() is some(text) { "{text}" } else { "{name}={value.json()}" }
+    })
+
+    values.join(" ")
+  })
+}
+
+const clock_fields = ["clock", "status", "offset_ps", "bad_loops", "is_last_resort", "reason"]
+
+// ---- Input, output and exit codes
+
+const slow_offsets: List<(Text, ClockFields)> = [
+  ("R", offset(5)),
+  ("A", offset(105)),
+  ("B", offset(-45)),
+]
+
+test "sound instruments cross-check every clock" with scenarios {
+  output = text_report_on(slow_plan, BenchFile(slow_offsets), exit_code: 0)
+  expect rows(output, :clocks) == [
+    "A cross-checked +100 ps round 1 by c1, against +100 ps by c2 + c3",
+    "B cross-checked -50 ps round 1 by c3, against -50 ps by c1 + c2",
+    "C cross-checked -5 ps round 2 by c1, against -5 ps by c2",
+  ]
+
+  expect not output.contains("BAD")
+}
+
+test "--json prints the report as JSON" with scenarios {
+  document = json_report_on(slow_plan, BenchFile(slow_offsets), exit_code: 0)
+  expect fields(document.at("clocks"), clock_fields)
+    == ["A cross-checked 100", "B cross-checked -50", "C cross-checked -5"]
+}
+
+test "it exits with 1 if any clock isn't cross-checked" with scenarios {
+  output = text_report_on(slow_plan, BenchFile(clocks: [("B", dead)]), exit_code: 1)
+  expect rows(output, :clocks) == [
+    "A cross-checked 0 ps round 3 by c1, against 0 ps by c2",
+    "B unavailable no usable route",
+    "C cross-checked 0 ps round 2 by c1, against 0 ps by c2",
+  ]
+}
+
+test "the most extreme bench still gets a report on every clock" with scenarios {
+  (least, most) = (Int.min_value(), Int.max_value())
+  fastest = ClockFields { offset_ps: most, drift_ps_per_s: most }
+  bench = BenchFile(clocks: [("A", fastest), ("B", offset(least))])
+  expect rows(text_report_on(slow_plan, bench, exit_code: 1), :clocks) == [
+    "A unavailable no usable route",
+    "B unchecked {least} ps round 4 by c1 alone",
+    "C cross-checked 0 ps round 2 by c1, against 0 ps by c2",
+  ]
+}
+
+test "it exits with 3 if the report can't be written" with scenarios {
+  with_files(slow_plan, BenchFile(slow_offsets), () => {
+    process = start_command("plan bench")
+    process.close_output()
+    expect process.wait_for_exit(1m) == 3
+  })
+}
+
+fn refusal(message: Str) -> CommandResult {
+  CommandResult { exit_code: 2, stderr: "clockcomp: {message}\n" }
+}
+
+test "bad input is refused before anything is measured" with scenarios {
+  expect run_on(slow_plan, BenchFile(), "x bench") == refusal("x: no such file or folder")
+  expect run_on(slow_plan, BenchFile(counters: [("c9", CounterFields {})]))
+    == refusal(`bench: "c9" isn't in the plan`)
+
+  misspelled = BenchFile(clocks: [("a", ClockFields {})])
+  expect run_on(slow_plan, misspelled) == refusal(`bench: "a" isn't in the plan`)
+  expect run_on(PlanFile { ..slow_plan, counters: ["c1", "c1", "c3"] }, misspelled)
+    == refusal(`plan: "counters": has a name twice`)
+}
+
+test "a plan that asks for no zeroing readings is refused" with scenarios {
+  zeroing = ZeroingFields { readings: 0 }
+  expect run_on(PlanFile { clocks: ["A"], counters: ["c1", "c2"], zeroing }, BenchFile())
+    == refusal(`plan: "zeroing.readings": must be at least 1`)
+}
+
+test "a last_resort that isn't true or false is refused" with scenarios {
+  plan = PlanFile { clocks: ["A"], counters: numbered_counters(3), last_resort: true }
+  with_files(plan, BenchFile(), () => {
+    write_file("plan", json.encode(plan).replace("true", `"yes"`))
+    expect run_command("plan bench") == refusal(`plan: "last_resort": must be true or false`)
+  })
+}
+
+// ---- Signals and the deadline
+
+test "after Ctrl-C, it reports what it has" with scenarios {
+  with_files(slow_plan, BenchFile(slow_offsets), () => {
+    process = start_command("plan bench")
+    wait(15s)
+    process.signal(:int)
+    expect process.wait_for_exit(1s) == 130
+    output = process.stdout()
+    expect rows(output, :clocks) == [
+      "A cross-checked +100 ps round 1 by c1, against +100 ps by c2 + c3",
+      "B cross-checked -50 ps round 1 by c3, against -50 ps by c1 + c2",
+      "C unavailable the campaign ended first",
+    ]
+
+    expect output.contains("Interrupted after")
+  })
+}
+
+// A jammed switch fails in an instant, so c1 is judged before the signal.
+test "after Ctrl-C during zeroing, it reports the counters and begins no loop" with scenarios {
+  zeroing = ZeroingFields { readings: 2, max_spread_ps: 0, max_delay_ps: 0 }
+  with_files(PlanFile { ..slow_plan, zeroing }, BenchFile(counters: [("c1", jammed)]), () => {
+    process = start_command("plan bench")
+    wait(15s)
+    process.signal(:int)
+    expect process.wait_for_exit(1s) == 130
+    output = process.stdout()
+    expect rows(output, :counters) == [
+      "c1 failed 0 0 missed twice (the switch failed)",
+      "c2 unfinished 0 0",
+      "c3 unfinished 0 0",
+    ]
+
+    expect rows(output, :clocks).all(row => row.ends_with("unavailable the campaign ended first"))
+    expect output.contains("Interrupted after") and not output.contains("Round")
+  })
+}
+
+// ---- Tests that don't use the helpers above yet
 
 const plan_file = `{"reference": "REF", "clocks": ["A", "B", "C"], "counters": ["c1", "c2", "c3"],`
   + `"tolerance_ps": 10, "settle_ms": 2000, "gate_ms": 10000, "deadline_ms": 600000}`
 
-const clocks =
+const known_offsets =
   `"clocks": {"REF": {"offset_ps": 5}, "A": {"offset_ps": 105}, "B": {"offset_ps": -45}}`
 
 // Runs a test's commands on a machine that has the files `plan` and `bench`.
 fn with_tool(scene: fn()) {
-  scenarios.run(
-    main,
-    autostart: false,
-    files: [("plan", plan_file), ("bench", "\{{clocks}}")],
-    scene,
-  )
+  scenarios.run(main, autostart: false, files: [("plan", plan_file), ("bench", "\{}")], scene)
 }
 
 // The clock, status and offset at the start of each row of the report's table.
@@ -29,17 +268,9 @@ const all_checked: List<Text> = [
   "C cross-checked -5",
 ]
 
-test "sound instruments cross-check every clock" with scenarios {
-  with_tool(() => {
-    run = run_command("plan bench")
-    expect summary(run.stdout) == all_checked
-    expect run.exit_code == 0 and run.stderr == "" and not run.stdout.contains("BAD")
-  })
-}
-
 test "a biased counter shows in the evidence, but not in the offsets" with scenarios {
   with_tool(() => {
-    write_file("bench", `{"counters": {"c1": {"bias_ps": 400}}, ` + clocks + "}")
+    write_file("bench", `{"counters": {"c1": {"bias_ps": 400}}, ` + known_offsets + "}")
     run = run_command("plan bench")
     expect summary(run.stdout) == all_checked
     expect run.exit_code == 0 and run.stdout.contains("Round 1: BAD loop, which sums to +400 ps")
@@ -69,75 +300,12 @@ test "two clocks on three counters, of which one is biased, need a second repeat
 test "neither report judges a loop that has a late reading" with scenarios {
   with_tool(() => {
     write_file("plan", plan_file.replace(`"gate_ms"`, `"timeout_ms": 6000, "gate_ms"`))
-    write_file("bench", `{"counters": {"c2": {"fault": "late"}}, ` + clocks + "}")
+    write_file("bench", `{"counters": {"c2": {"fault": "late"}}, ` + known_offsets + "}")
     output = run_command("plan bench").stdout
     expect summary(output) == all_checked
     expect output.contains("Round 1: not judged, since the readings cover different intervals")
     expect run_command("--json plan bench").stdout
       .contains(`{"round":1,"verdict":"different_intervals","measurements":`)
-  })
-}
-
-test "it exits with 1 if any clock isn't cross-checked" with scenarios {
-  with_tool(() => {
-    write_file("bench", `{"clocks": {"B": {"is_dead": true}}}`)
-    run = run_command("plan bench")
-    expect summary(run.stdout) == ["A cross-checked 0", "B unavailable no", "C cross-checked 0"]
-    expect run.exit_code == 1
-  })
-}
-
-test "after Ctrl-C, it reports what it has" with scenarios {
-  with_tool(() => {
-    process = start_command("plan bench")
-    wait(15s)
-    process.signal(:int)
-    expect process.wait_for_exit(1s) == 130
-    output = process.stdout()
-    expect summary(output) == ["A cross-checked +100", "B cross-checked -50", "C unavailable the"]
-    expect output.contains("Interrupted after")
-  })
-}
-
-fn refusal(message: Str) -> CommandResult {
-  CommandResult { exit_code: 2, stderr: "clockcomp: {message}\n" }
-}
-
-test "bad input is refused before anything is measured" with scenarios {
-  with_tool(() => {
-    expect run_command("x bench") == refusal("x: no such file or folder")
-    write_file("bench", `{"counters": {"c9": {}}}`)
-    expect run_command("plan bench") == refusal(`bench: "c9" isn't in the plan`)
-    write_file("bench", `{"clocks": {"a": {}}}`)
-    expect run_command("plan bench") == refusal(`bench: "a" isn't in the plan`)
-    write_file("plan", plan_file.replace("c2", "c1"))
-    expect run_command("plan bench") == refusal(`plan: "counters": has a name twice`)
-  })
-}
-
-test "it exits with 3 if the report can't be written" with scenarios {
-  with_tool(() => {
-    process = start_command("plan bench")
-    process.close_output()
-    expect process.wait_for_exit(1m) == 3
-  })
-}
-
-test "--json prints the report as JSON" with scenarios {
-  with_tool(() => {
-    run = run_command("--json plan bench")
-    expect json.parse(run.stdout).at("clocks").item(1).at("offset_ps").text() == "-50"
-  })
-}
-
-test "the most extreme bench still gets a report on every clock" with scenarios {
-  with_tool(() => {
-    (least, most) = (Int.min_value(), Int.max_value())
-    a = `"A": {"offset_ps": ` + "{most}" + `, "drift_ps_per_s": ` + "{most}}"
-    b = `"B": {"offset_ps": ` + "{least}}"
-    write_file("bench", `{"clocks": {` + "{a}, {b}}}")
-    expect summary(run_command("plan bench").stdout)
-      == ["A unavailable no", "B unchecked {least}", "C cross-checked 0"]
   })
 }
 
@@ -161,8 +329,8 @@ fn write_plan(
 
 // The rows of the report's table, without their intervals or padding.
 fn findings_in(output: Str) -> List<Text> {
-  rows = output.split_text("\n\n").get(1) else panic("the report has no table")
-  rows.lines()[1..].map(row => {
+  found = output.split_text("\n\n").get(1) else panic("the report has no table")
+  found.lines()[1..].map(row => {
     row.words().filter(word => word != "to" and not word.ends_with("ms")).join(" ")
   })
 }
@@ -239,11 +407,11 @@ test "a faulty counter that was in no bad loop still gives an unchecked offset" 
 test "counters with jammed switches don't cost two noisy ones any of their clocks" with scenarios {
   with_tool(() => {
     write_plan(List.filled_by(60, i => "K{i + 1}"), 5, max_repeats: 9)
-    (noisy, jammed) = (`{"noise_ps": 20}`, `{"fault": "jammed_switch"}`)
+    (noisy, stuck) = (`{"noise_ps": 20}`, `{"fault": "jammed_switch"}`)
     write_file(
       "bench",
       """
-        \{"counters": \{"c1": {noisy}, "c2": {noisy}, "c3": {jammed}, "c4": {jammed}, "c5": {jammed}}}
+        \{"counters": \{"c1": {noisy}, "c2": {noisy}, "c3": {stuck}, "c4": {stuck}, "c5": {stuck}}}
         """,
     )
     run = run_command("plan bench")
@@ -289,18 +457,10 @@ test "if every counter fails its zeroing, the campaign is finished and says why"
   })
 }
 
-test "a plan that asks for no zeroing readings is refused" with scenarios {
-  with_tool(() => {
-    write_zeroed_plan(["A"], 2, readings: 0)
-    write_file("bench", "\{}")
-    expect run_command("plan bench") == refusal(`plan: "zeroing.readings": must be at least 1`)
-  })
-}
-
 // The rows of the report's table of counters, without their padding.
 fn counters_in(output: Str) -> List<Text> {
-  rows = output.split_text("\n\n").get(2) else panic("the report has no table of counters")
-  rows.lines()[1..].map(row => row.words().list().join(" "))
+  found = output.split_text("\n\n").get(2) else panic("the report has no table of counters")
+  found.lines()[1..].map(row => row.words().list().join(" "))
 }
 
 test "zeroing takes out delays that the loops couldn't see" with scenarios {
@@ -328,9 +488,9 @@ test "zeroing takes out delays that the loops couldn't see" with scenarios {
       "c6 passed +240 ps 0 ps 3 0",
     ]
 
-    rows = findings_in(run.stdout)
+    found = findings_in(run.stdout)
     for i, name in names {
-      expect rows[i].starts_with("{name} cross-checked +{100 * (i + 1)} ps")
+      expect found[i].starts_with("{name} cross-checked +{100 * (i + 1)} ps")
     }
 
     verdicts = run.stdout.lines().filter(line => line.starts_with("Round"))
@@ -360,43 +520,16 @@ test "the loops catch a counter that steps after its zeroing" with scenarios {
   })
 }
 
-// Each round takes 12 s. A jammed switch fails in an instant, so c1 is judged before the signal.
-test "after Ctrl-C during zeroing, it reports the counters and begins no loop" with scenarios {
-  with_tool(() => {
-    zeroing = `"zeroing": {"readings": 2, "max_spread_ps": 0, "max_delay_ps": 0}, "gate_ms"`
-    write_file("plan", plan_file.replace(`"gate_ms"`, zeroing))
-    write_file("bench", `{"counters": {"c1": {"fault": "jammed_switch"}}}`)
-    process = start_command("plan bench")
-    wait(15s)
-    process.signal(:int)
-    expect process.wait_for_exit(1s) == 130
-    output = process.stdout()
-    expect counters_in(output) == [
-      "c1 failed 0 0 missed twice (the switch failed)",
-      "c2 unfinished 0 0",
-      "c3 unfinished 0 0",
-    ]
-
-    expect findings_in(output).all(row => row.ends_with("unavailable the campaign ended first"))
-    expect output.contains("Interrupted after") and not output.contains("Round")
-  })
-}
-
 // Runs the plan on this bench, and returns the JSON report.
-fn json_report_on(bench: Str, exit_code: u8) -> Text {
+fn json_text_on(bench: Str, exit_code: u8) -> Text {
   write_file("bench", bench)
   run = run_command("--json plan bench")
   expect run.exit_code == exit_code
   run.stdout
 }
 
-// For each item of a list, the values of those of these fields that it has.
-fn fields(list: json.Node, names: [Str]) -> List<Text> {
-  list.items().map(item => names.filter_map(name => item.at(name).opt_text()).join(" "))
-}
-
 const zeroing_fields = ["counter", "status", "reason", "zero_ps", "spread_ps"]
-const clock_fields = ["status", "offset_ps", "reason"]
+const status_fields = ["status", "offset_ps", "reason"]
 
 test "counters that fail their zeroing are in no loop, and aren't waited for again" with scenarios {
   with_tool(() => {
@@ -405,7 +538,7 @@ test "counters that fail their zeroing are in no loop, and aren't waited for aga
     bench = `{"counters": {"c1": {"fault": "silent"}, "c2": {"fault": "jammed_switch"},`
       + `"c3": {"fault": "late"}, "c4": {"fault": "bouncing_switch"},`
       + `"c5": {"bias_ps": -401}, "c6": {"bias_ps": 400}, "c7": {"bias_ps": -400}}}`
-    written = json_report_on(bench, exit_code: 0)
+    written = json_text_on(bench, exit_code: 0)
     document = json.parse(written)
     expect fields(document.at("counters"), zeroing_fields) == [
       "c1 failed counter_failed",
@@ -419,7 +552,7 @@ test "counters that fail their zeroing are in no loop, and aren't waited for aga
 
     attempts = document.at("counters").items().map(entry => entry.at("attempts").items().count())
     expect attempts == [2, 2, 2, 2, 3, 3, 3]
-    expect fields(document.at("clocks"), clock_fields) == List.filled(20, "cross-checked 0")
+    expect fields(document.at("clocks"), status_fields) == List.filled(20, "cross-checked 0")
     for entry in document.at("loops").items() {
       expect fields(entry.at("measurements"), ["counter"]) == ["c6", "c7"]
     }
@@ -437,7 +570,7 @@ test "zeros are rounded to the even picosecond, and then held to their limits" w
       + `"c2": {"bias_ps": -10, "step_ps": -5, "step_after": 1},`
       + `"c3": {"bias_ps": 11, "step_ps": 5, "step_after": 1},`
       + `"c4": {"bias_ps": 20, "step_ps": 6, "step_after": 1}}}`
-    written = json_report_on(bench, exit_code: 0)
+    written = json_text_on(bench, exit_code: 0)
     document = json.parse(written)
     expect fields(document.at("counters"), zeroing_fields) == [
       "c1 passed 12 5",
@@ -451,7 +584,7 @@ test "zeros are rounded to the even picosecond, and then held to their limits" w
     expect first.at("round").int() == 1
     expect fields(first.at("measurements"), ["counter", "raw_ps", "difference_ps"])
       == ["c1 115 103", "c2 -115 -103"]
-    expect fields(document.at("clocks"), clock_fields) == ["cross-checked 103"]
+    expect fields(document.at("clocks"), status_fields) == ["cross-checked 103"]
   })
 }
 
@@ -459,12 +592,12 @@ test "a dead reference is named, even if one counter failed for another reason" 
   with_tool(() => {
     write_zeroed_plan(["A", "B"], 3, readings: 4)
     bench = `{"clocks": {"R": {"is_dead": true}}, "counters": {"c1": {"fault": "jammed_switch"}}}`
-    written = json_report_on(bench, exit_code: 1)
+    written = json_text_on(bench, exit_code: 1)
     document = json.parse(written)
     expect fields(document.at("counters"), zeroing_fields)
       == ["c1 failed switch_failed", "c2 failed no_signal", "c3 failed no_signal"]
     expect document.at("loops").json() == "[]" and document.at("ending").text() == "finished"
-    expect fields(document.at("clocks"), clock_fields)
+    expect fields(document.at("clocks"), status_fields)
       == List.filled(2, "unavailable no_reference_signal")
   })
 }
@@ -472,12 +605,12 @@ test "a dead reference is named, even if one counter failed for another reason" 
 test "the deadline can come during zeroing" with scenarios {
   with_tool(() => {
     write_zeroed_plan(["A", "B"], 3, readings: 1000, deadline_ms: 800)
-    written = json_report_on(`{"counters": {"c1": {"fault": "jammed_switch"}}}`, exit_code: 1)
+    written = json_text_on(`{"counters": {"c1": {"fault": "jammed_switch"}}}`, exit_code: 1)
     document = json.parse(written)
     expect fields(document.at("counters"), zeroing_fields)
       == ["c1 failed switch_failed", "c2 unfinished", "c3 unfinished"]
     expect document.at("loops").json() == "[]" and document.at("ending").text() == "deadline"
-    expect fields(document.at("clocks"), clock_fields) == List.filled(2, "unavailable not_reached")
+    expect fields(document.at("clocks"), status_fields) == List.filled(2, "unavailable not_reached")
   })
 }
 
@@ -486,11 +619,11 @@ test "a corrected reading may be too large for any counter to give" with scenari
     write_zeroed_plan(["A"], 2, readings: 1, max_spread_ps: 0, max_delay_ps: 100, tolerance_ps: 0)
     bench = `{"clocks": {"R": {"offset_ps": -50}, "A": {"offset_ps": 9223372036854775807}},`
       + `"counters": {"c1": {"bias_ps": -100}, "c2": {"bias_ps": 100}}}`
-    written = json_report_on(bench, exit_code: 0)
+    written = json_text_on(bench, exit_code: 0)
     document = json.parse(written)
     expect fields(document.at("counters"), zeroing_fields)
       == ["c1 passed -100 0", "c2 passed 100 0"]
-    expect fields(document.at("clocks"), clock_fields) == ["cross-checked 9223372036854775857"]
+    expect fields(document.at("clocks"), status_fields) == ["cross-checked 9223372036854775857"]
     expect fields(document.at("loops").item(0).at("measurements"), ["counter", "raw_ps"])[0]
       == "c1 9223372036854775757"
   })
@@ -567,7 +700,7 @@ test "a clock whose routes disagree gets a last resort, which is marked as one" 
 test "with last_resort false, a clock whose routes disagree is unavailable" with scenarios {
   with_tool(() => {
     write_last_resort_plan(["A", "B", "C", "D"], max_repeats: 0, last_resort: "false")
-    expect later_clocks(json_report_on(bench_of(clock_d, c2_steps), exit_code: 1))
+    expect later_clocks(json_text_on(bench_of(clock_d, c2_steps), exit_code: 1))
       == [unavailable_entry("C", "routes_disagree"), unavailable_entry("D", "routes_disagree")]
   })
 }
@@ -576,7 +709,7 @@ test "with last_resort false, a clock whose routes disagree is unavailable" with
 test "of six readings, the last resort is the third lowest" with scenarios {
   with_tool(() => {
     write_last_resort_plan(["A", "B", "C"], max_repeats: 2)
-    expect later_clocks(json_report_on(bench_of("", all_step), exit_code: 1))
+    expect later_clocks(json_text_on(bench_of("", all_step), exit_code: 1))
       == [last_resort_entry("C", 650, round: 3, counter: "c1")]
   })
 }
@@ -585,7 +718,7 @@ test "of six readings, the last resort is the third lowest" with scenarios {
 test "of equal readings, the last resort is the one that the report lists first" with scenarios {
   with_tool(() => {
     write_last_resort_plan(["A", "B", "C", "D"], max_repeats: 2)
-    expect later_clocks(json_report_on(bench_of(clock_d, all_step), exit_code: 1)) == [
+    expect later_clocks(json_text_on(bench_of(clock_d, all_step), exit_code: 1)) == [
       last_resort_entry("C", 300, round: 3, counter: "c2"),
       last_resort_entry("D", -350, round: 4, counter: "c1"),
     ]
@@ -598,7 +731,7 @@ test "a last resort has its counter's zero taken off" with scenarios {
     write_last_resort_plan(["A", "B", "C", "D", "E"], max_repeats: 0, extra: zeroing)
     counters = `"c1": {"bias_ps": 350}, "c2": {"bias_ps": 120, "step_ps": 400, "step_after": 2},`
       + `"c3": {"bias_ps": -460}`
-    written = json_report_on(bench_of(clock_d + `, "E": {"is_dead": true}`, counters), exit_code: 1)
+    written = json_text_on(bench_of(clock_d + `, "E": {"is_dead": true}`, counters), exit_code: 1)
     expect later_clocks(written) == [
       last_resort_entry("C", 700, round: 2, counter: "c1"),
       last_resort_entry("D", -300, round: 2, counter: "c3"),
@@ -615,19 +748,11 @@ test "a last resort has its counter's zero taken off" with scenarios {
 test "a reading in a loop that wasn't judged counts toward a last resort" with scenarios {
   with_tool(() => {
     write_last_resort_plan(["A", "B", "C", "D"], max_repeats: 1)
-    written = json_report_on(bench_of(`, "D": {"is_dead": true}`, c2_steps), exit_code: 1)
+    written = json_text_on(bench_of(`, "D": {"is_dead": true}`, c2_steps), exit_code: 1)
     expect later_clocks(written) == [
       last_resort_entry("C", 700, round: 2, counter: "c1"),
       unavailable_entry("D", "no_usable_route"),
     ]
-  })
-}
-
-test "a last_resort that isn't true or false is refused" with scenarios {
-  with_tool(() => {
-    write_last_resort_plan(["A"], max_repeats: 5, last_resort: `"yes"`)
-    write_file("bench", "\{}")
-    expect run_command("plan bench") == refusal(`plan: "last_resort": must be true or false`)
   })
 }
 
@@ -642,15 +767,13 @@ test "a counter that was in a bad loop and in no good one gives no last resort" 
   })
 }
 
-fn numbered_clocks(count: Size) -> List<Text> { List.filled_by(count, i => "K{i + 1}") }
-
 test "three faulty counters of six cost a long campaign no clock" with scenarios {
   with_tool(() => {
     write_plan(numbered_clocks(50), 6, max_repeats: 5)
     bench =
       `{"counters": {"c1": {"bias_ps": 400}, "c3": {"bias_ps": 1200}, "c5": {"bias_ps": 2000}}}`
-    written = json_report_on(bench, exit_code: 0)
-    expect fields(json.parse(written).at("clocks"), clock_fields)
+    written = json_text_on(bench, exit_code: 0)
+    expect fields(json.parse(written).at("clocks"), status_fields)
       == List.filled(50, "cross-checked 0")
   })
 }
@@ -659,9 +782,9 @@ test "a counter that recovers gets work again" with scenarios {
   with_tool(() => {
     write_plan(numbered_clocks(40), 4, max_repeats: 5)
     bench = `{"counters": {"c1": {"bias_ps": 400, "step_ps": -400, "step_after": 3}}}`
-    written = json_report_on(bench, exit_code: 0)
+    written = json_text_on(bench, exit_code: 0)
     document = json.parse(written)
-    expect fields(document.at("clocks"), clock_fields) == List.filled(40, "cross-checked 0")
+    expect fields(document.at("clocks"), status_fields) == List.filled(40, "cross-checked 0")
 
     on_c1 = document.at("loops")
       .items()
@@ -705,7 +828,7 @@ test "both reports count a clock's bad loops, if it has any and is cross-checked
     }
 
     write_file("bench", json.encode(bench))
-    rows = findings_in(run_command("plan bench").stdout)
+    found = findings_in(run_command("plan bench").stdout)
     written = run_command("--json plan bench").stdout
     document = json.parse(written)
     bad = document.at("loops").items().filter(entry => entry.at("verdict").text() == "bad")
@@ -714,9 +837,9 @@ test "both reports count a clock's bad loops, if it has any and is cross-checked
       entry = document.at("clocks").item(i)
       if count > 0 and entry.at("status").text() == "cross-checked" {
         expect entry.at("bad_loops").json() == "{count}"
-        expect rows[i].ends_with(", after {count.with_noun("bad loop")}")
+        expect found[i].ends_with(", after {count.with_noun("bad loop")}")
       } else {
-        expect entry.get("bad_loops") is none and not rows[i].contains("bad loop")
+        expect entry.get("bad_loops") is none and not found[i].contains("bad loop")
       }
     }
   })
@@ -733,9 +856,9 @@ test "a reading that was on time gives the unchecked offset, and not a late one"
     write_plan(["A"], 3, max_repeats: 5)
     bench =
       `{"counters": {"c1": {"fault": "late", "bias_ps": 400}, "c3": {"fault": "jammed_switch"}}}`
-    written = json_report_on(bench, exit_code: 1)
+    written = json_text_on(bench, exit_code: 1)
     document = json.parse(written)
-    expect fields(document.at("clocks"), clock_fields) == ["unchecked 0"]
+    expect fields(document.at("clocks"), status_fields) == ["unchecked 0"]
     expect route_of(document.at("clocks").item(0)) == `round 1 by ["c2"]`
     expect not written.contains("bad_loops")
   })
@@ -746,9 +869,9 @@ test "a longer route that was on time beats a late direct one" with scenarios {
     write_plan(["A", "B"], 3, max_repeats: 0)
     bench = `{"clocks": {"A": {"offset_ps": 700}, "B": {"offset_ps": -300}},`
       + `"counters": {"c1": {"fault": "late", "bias_ps": 400}}}`
-    written = json_report_on(bench, exit_code: 1)
+    written = json_text_on(bench, exit_code: 1)
     document = json.parse(written)
-    expect fields(document.at("clocks"), clock_fields) == ["unchecked 700", "unchecked -300"]
+    expect fields(document.at("clocks"), status_fields) == ["unchecked 700", "unchecked -300"]
     expect document.at("clocks").items().map(entry => route_of(entry))
       == [`round 1 by ["c2","c3"]`, `round 1 by ["c3"]`]
   })
@@ -761,10 +884,10 @@ test "the last round before the deadline goes to untried clocks, and not to a re
     write_plan(["A", "B", "C", "D", "E"], 4, max_repeats: 5, times: times)
     bench = `{"counters": {"c1": {"fault": "jammed_switch"}, "c2": {"fault": "late"},`
       + `"c3": {"fault": "jammed_switch"}, "c4": {"fault": "late"}}}`
-    written = json_report_on(bench, exit_code: 1)
+    written = json_text_on(bench, exit_code: 1)
     document = json.parse(written)
     expect not written.contains("not_reached") and document.at("ending").text() == "deadline"
-    expect fields(document.at("clocks"), clock_fields)[2..] == List.filled(3, "unchecked 0")
+    expect fields(document.at("clocks"), status_fields)[2..] == List.filled(3, "unchecked 0")
     expect [2, 3, 4].map(at => route_of(document.at("clocks").item(at)))
       == [`round 2 by ["c4"]`, `round 3 by ["c2"]`, `round 3 by ["c4"]`]
   })
@@ -775,9 +898,9 @@ fn two_clocks_on(biases_ps: [Int], max_repeats: Int, exit_code: u8) -> List<Text
   write_plan(["A", "B"], biases_ps.size, max_repeats)
   var bench = Bench {}
   for i, bias_ps in biases_ps { bench.counters["c{i + 1}"] = CounterModel { bias_ps } }
-  written = json_report_on(json.encode(bench), exit_code)
+  written = json_text_on(json.encode(bench), exit_code)
   entries = json.parse(written).at("clocks")
-  found = fields(entries, clock_fields)
+  found = fields(entries, status_fields)
   List.filled_by(2, i => "{found[i]}, {entries.item(i).at("bad_loops").opt_int() else 0} bad")
 }
 
