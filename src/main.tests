@@ -2,7 +2,7 @@
 // `BenchFile`, and most then call `text_report_on` or `json_report_on`. The helpers come first, and
 // then the tests by subject, so put a new test under the heading that it belongs to.
 import server/scenarios { CommandResult, run_command, start_command, wait, write_file }
-import ./bench { ClockModel, CounterModel, Fault }
+import ./bench { ClockModel, CounterModel }
 import ./helpers { numbered_clocks, numbered_counters }
 
 // ---- Writing a plan and a bench
@@ -81,13 +81,13 @@ fn run_on(plan: PlanFile, bench: BenchFile, arguments: Str = "plan bench") -> Co
   run
 }
 
-fn text_report_on(plan: PlanFile, bench: BenchFile, exit_code: u8) -> Text {
+fn text_report_on(plan: PlanFile, bench: BenchFile, exit_code: Int) -> Text {
   run = run_on(plan, bench)
   expect run.exit_code == exit_code and run.stderr == ""
   run.stdout
 }
 
-fn json_report_on(plan: PlanFile, bench: BenchFile, exit_code: u8) -> json.Tree {
+fn json_report_on(plan: PlanFile, bench: BenchFile, exit_code: Int) -> json.Tree {
   run = run_on(plan, bench, "--json plan bench")
   expect run.exit_code == exit_code and run.stderr == ""
   json.parse(run.stdout).tree()
@@ -122,6 +122,18 @@ fn fields(list: json.Node, names: [Str]) -> List<Text> {
 }
 
 const clock_fields = ["clock", "status", "offset_ps", "bad_loops", "is_last_resort", "reason"]
+
+// Each clock's routes in the JSON report, beginning with the one that gives its offset.
+fn routes(document: json.Tree) -> List<Text> {
+  document.at("clocks").items().map(entry => {
+    described = entry.at("routes").items().map(route => {
+      counters = route.at("counters").items().map(counter => counter.text()).join(" + ")
+      "{route.at("offset_ps").text()} in round {route.at("round").int()} by {counters}"
+    })
+
+    described.join(", ")
+  })
+}
 
 // ---- Input, output and exit codes
 
@@ -244,69 +256,182 @@ test "after Ctrl-C during zeroing, it reports the counters and begins no loop" w
   })
 }
 
+// ---- Repeats, and which counters get work
+
+test "a biased counter shows in the evidence, but not in the offsets" with scenarios {
+  output = text_report_on(slow_plan, BenchFile(slow_offsets, [("c1", biased(400))]), exit_code: 0)
+  expect rows(output, :clocks) == [
+    "A cross-checked +100 ps round 6 by c2, against +100 ps by c3, after 2 bad loops",
+    "B cross-checked -50 ps round 4 by c2, against -50 ps by c3, after 1 bad loop",
+    "C cross-checked -5 ps round 5 by c3, against -5 ps by c2, after 1 bad loop",
+  ]
+
+  expect output.contains("Round 1: BAD loop, which sums to +400 ps")
+}
+
+test "neither report judges a loop that has a late reading" with scenarios {
+  plan = PlanFile { ..slow_plan, timeout_ms: 6000 }
+  bench = BenchFile(slow_offsets, [("c2", late)])
+  output = text_report_on(plan, bench, exit_code: 0)
+  expect rows(output, :clocks) == [
+    "A cross-checked +100 ps round 3 by c1, against +100 ps by c3",
+    "B cross-checked -50 ps round 4 by c1, against -50 ps by c3",
+    "C cross-checked -5 ps round 2 by c1, against -5 ps by c3",
+  ]
+
+  expect output.contains("Round 1: not judged, since the readings cover different intervals")
+  expect json_report_on(plan, bench, exit_code: 0)
+    .at("loops")
+    .item(0)
+    .json()
+    .starts_with(`{"round":1,"verdict":"different_intervals","measurements":`)
+}
+
+test "two clocks on three counters, of which one is biased, need a second repeat" with scenarios {
+  (max_repeats, status, exit_code) = each((1, "unavailable", 1), (2, "cross-checked", 0))
+  plan = PlanFile { ..slow_plan, clocks: ["A", "B"], tolerance_ps: 30, max_repeats }
+  document = json_report_on(plan, BenchFile(counters: [("c1", biased(400))]), exit_code)
+  expect fields(document.at("clocks"), ["status"]) == [status, status]
+}
+
+test "one repeat is enough if any three of the other counters make a good loop" with scenarios {
+  plan = PlanFile { clocks: ["A", "B"], counters: numbered_counters(6), max_repeats: 1 }
+  models = plan.counters.map(name => (name, biased(if name == "c1" { 400 } else { 10 })))
+  document = json_report_on(plan, BenchFile(counters: models), exit_code: 0)
+  expect fields(document.at("clocks"), clock_fields)
+    == ["A cross-checked 10 bad_loops=1", "B cross-checked -10 bad_loops=1"]
+}
+
+test "it takes three repeats if only two of the other counters make a good loop" with scenarios {
+  (max_repeats, second_clock, exit_code) =
+    each((2, "B unavailable routes_disagree", 1), (3, "B cross-checked 12 bad_loops=3", 0))
+  plan = PlanFile { clocks: ["A", "B"], counters: numbered_counters(4), max_repeats }
+  models = plan.counters.map(name => (name, biased(if name == "c4" { 400 } else { 12 })))
+  document = json_report_on(plan, BenchFile(counters: models), exit_code)
+  expect fields(document.at("clocks"), clock_fields)
+    == ["A cross-checked 12 bad_loops=2", second_clock]
+}
+
+test "counters with jammed switches don't cost two noisy ones any of their clocks" with scenarios {
+  plan = PlanFile {
+    clocks: numbered_clocks(60),
+    counters: numbered_counters(5),
+    deadline_ms: 9000,
+    timeout_ms: 100,
+    max_repeats: 9,
+  }
+
+  noisy = CounterFields { noise_ps: 20 }
+  bench = BenchFile(counters: [
+    ("c1", noisy),
+    ("c2", noisy),
+    ("c3", jammed),
+    ("c4", jammed),
+    ("c5", jammed),
+  ])
+  output = text_report_on(plan, bench, exit_code: 0)
+  expect rows(output, :clocks).count(row => row.contains(" cross-checked ")) == 60
+}
+
+test "three faulty counters of six cost a long campaign no clock" with scenarios {
+  plan = PlanFile { clocks: numbered_clocks(50), counters: numbered_counters(6), max_repeats: 5 }
+  bench = BenchFile(counters: [("c1", biased(400)), ("c3", biased(1200)), ("c5", biased(2000))])
+  document = json_report_on(plan, bench, exit_code: 0)
+  expect fields(document.at("clocks"), ["status", "offset_ps", "reason"])
+    == List.filled(50, "cross-checked 0")
+}
+
+test "a counter that recovers gets work again" with scenarios {
+  plan = PlanFile { clocks: numbered_clocks(40), counters: numbered_counters(4), max_repeats: 5 }
+  recovering = CounterFields { bias_ps: 400, step_ps: -400, step_after: 3 }
+  document = json_report_on(plan, BenchFile(counters: [("c1", recovering)]), exit_code: 0)
+  expect fields(document.at("clocks"), ["status", "offset_ps", "reason"])
+    == List.filled(40, "cross-checked 0")
+
+  on_c1 = document.at("loops")
+    .items()
+    .filter(entry => fields(entry.at("measurements"), ["counter"]).has("c1"))
+    .map(entry => (entry.at("round").int(), entry.at("verdict").text() == "good"))
+  expect on_c1[..3] == [(1, false), (2, false), (3, false)]
+  expect on_c1.size > 3 and on_c1[3..].all(((_, is_good)) => is_good)
+}
+
+test "the last round before the deadline goes to untried clocks, and not to a repeat"
+    with scenarios {
+  plan = PlanFile {
+    clocks: ["A", "B", "C", "D", "E"],
+    counters: numbered_counters(4),
+    settle_ms: 100,
+    gate_ms: 100,
+    deadline_ms: 850,
+    max_repeats: 5,
+  }
+
+  bench = BenchFile(counters: [("c1", jammed), ("c2", late), ("c3", jammed), ("c4", late)])
+  document = json_report_on(plan, bench, exit_code: 1)
+  expect not document.json().contains("not_reached") and document.at("ending").text() == "deadline"
+  expect fields(document.at("clocks"), clock_fields)[2..]
+    == ["C unchecked 0", "D unchecked 0", "E unchecked 0"]
+  expect routes(document)[2..] == ["0 in round 2 by c4", "0 in round 3 by c2", "0 in round 3 by c4"]
+}
+
+// ---- Cross-checked offsets
+
+test "a cross-checked clock says how many bad loops came before its good one" with scenarios {
+  plan = PlanFile { clocks: ["A"], counters: ["c1", "c2"], max_repeats: 5 }
+  (bad_loops, remark) = each((0, ""), (1, ", after 1 bad loop"), (2, ", after 2 bad loops"))
+  recovering = CounterFields { bias_ps: 400, step_ps: -400, step_after: bad_loops }
+  output = text_report_on(plan, BenchFile(counters: [("c1", recovering)]), exit_code: 0)
+  expect rows(output, :clocks)
+    == ["A cross-checked 0 ps round {bad_loops + 1} by c1, against 0 ps by c2{remark}"]
+}
+
+type Few = Int where 0 <= it <= 4
+
+// For each counter, how many readings it takes to recover from a bias, and whether it's late.
+type Recoveries = List<(Few, Bool)> where 2 <= it.size <= 6
+
+test "both reports count a clock's bad loops, if it has any and is cross-checked" (
+  more_clocks: Few,
+  max_repeats: Few,
+  recoveries: Recoveries,
+) with scenarios {
+  plan = PlanFile {
+    clocks: numbered_clocks(1 + more_clocks),
+    counters: numbered_counters(recoveries.size),
+    timeout_ms: 100,
+    max_repeats,
+  }
+
+  bench = BenchFile(counters: List.filled_by(recoveries.size, i => {
+    (step_after, is_late) = recoveries[i]
+    fault: Text? = if is_late { "late" } else { none }
+    (plan.counters[i], CounterFields { bias_ps: 400, step_ps: -400, step_after, fault })
+  }))
+
+  in_text = rows(run_on(plan, bench).stdout, :clocks)
+  document = json.parse(run_on(plan, bench, "--json plan bench").stdout).tree()
+  bad = document.at("loops").items().filter(entry => entry.at("verdict").text() == "bad")
+  for i, name in plan.clocks {
+    count = bad.count(entry => fields(entry.at("measurements"), ["to"]).has(name))
+    entry = document.at("clocks").item(i)
+    if count > 0 and entry.at("status").text() == "cross-checked" {
+      expect entry.at("bad_loops").json() == "{count}"
+      expect in_text[i].ends_with(", after {count.with_noun("bad loop")}")
+    } else {
+      expect entry.get("bad_loops") is none and not in_text[i].contains("bad loop")
+    }
+  }
+}
+
 // ---- Tests that don't use the helpers above yet
 
 const plan_file = `{"reference": "REF", "clocks": ["A", "B", "C"], "counters": ["c1", "c2", "c3"],`
   + `"tolerance_ps": 10, "settle_ms": 2000, "gate_ms": 10000, "deadline_ms": 600000}`
 
-const known_offsets =
-  `"clocks": {"REF": {"offset_ps": 5}, "A": {"offset_ps": 105}, "B": {"offset_ps": -45}}`
-
 // Runs a test's commands on a machine that has the files `plan` and `bench`.
 fn with_tool(scene: fn()) {
   scenarios.run(main, autostart: false, files: [("plan", plan_file), ("bench", "\{}")], scene)
-}
-
-// The clock, status and offset at the start of each row of the report's table.
-fn summary(output: Str) -> List<Text> {
-  output.lines()[4..7].map(line => line.words().list()[..3].join(" "))
-}
-
-const all_checked: List<Text> = [
-  "A cross-checked +100",
-  "B cross-checked -50",
-  "C cross-checked -5",
-]
-
-test "a biased counter shows in the evidence, but not in the offsets" with scenarios {
-  with_tool(() => {
-    write_file("bench", `{"counters": {"c1": {"bias_ps": 400}}, ` + known_offsets + "}")
-    run = run_command("plan bench")
-    expect summary(run.stdout) == all_checked
-    expect run.exit_code == 0 and run.stdout.contains("Round 1: BAD loop, which sums to +400 ps")
-  })
-}
-
-test "two clocks on three counters, of which one is biased, need a second repeat" with scenarios {
-  with_tool(() => {
-    (max_repeats, status, exit_code) = each((1, "unavailable", 1), (2, "cross-checked", 0))
-    two_clocks = plan_file.replace(`, "C"`, "")
-    write_file(
-      "plan",
-      two_clocks.replace(
-        `"tolerance_ps": 10`,
-        `"tolerance_ps": 30, "max_repeats": ` + "{max_repeats}",
-      ),
-    )
-    write_file("bench", `{"counters": {"c1": {"bias_ps": 400}}}`)
-    run = run_command("--json plan bench")
-    document = json.parse(run.stdout)
-    expect document.at("clocks").items().map(entry => entry.at("status").text() == status)
-      == [true, true]
-    expect run.exit_code == exit_code
-  })
-}
-
-test "neither report judges a loop that has a late reading" with scenarios {
-  with_tool(() => {
-    write_file("plan", plan_file.replace(`"gate_ms"`, `"timeout_ms": 6000, "gate_ms"`))
-    write_file("bench", `{"counters": {"c2": {"fault": "late"}}, ` + known_offsets + "}")
-    output = run_command("plan bench").stdout
-    expect summary(output) == all_checked
-    expect output.contains("Round 1: not judged, since the readings cover different intervals")
-    expect run_command("--json plan bench").stdout
-      .contains(`{"round":1,"verdict":"different_intervals","measurements":`)
-  })
 }
 
 // Writes a plan for counters c1, c2, …, with a tolerance of 30 ps.
@@ -401,22 +526,6 @@ test "a faulty counter that was in no bad loop still gives an unchecked offset" 
     run = run_command("plan bench")
     expect findings_in(run.stdout)[0] == "A unchecked +400 ps round 1 by c1 alone"
     expect run.exit_code == 1
-  })
-}
-
-test "counters with jammed switches don't cost two noisy ones any of their clocks" with scenarios {
-  with_tool(() => {
-    write_plan(List.filled_by(60, i => "K{i + 1}"), 5, max_repeats: 9)
-    (noisy, stuck) = (`{"noise_ps": 20}`, `{"fault": "jammed_switch"}`)
-    write_file(
-      "bench",
-      """
-        \{"counters": \{"c1": {noisy}, "c2": {noisy}, "c3": {stuck}, "c4": {stuck}, "c5": {stuck}}}
-        """,
-    )
-    run = run_command("plan bench")
-    expect findings_in(run.stdout).count(row => row.contains(" cross-checked ")) == 60
-    expect run.exit_code == 0
   })
 }
 
@@ -767,84 +876,6 @@ test "a counter that was in a bad loop and in no good one gives no last resort" 
   })
 }
 
-test "three faulty counters of six cost a long campaign no clock" with scenarios {
-  with_tool(() => {
-    write_plan(numbered_clocks(50), 6, max_repeats: 5)
-    bench =
-      `{"counters": {"c1": {"bias_ps": 400}, "c3": {"bias_ps": 1200}, "c5": {"bias_ps": 2000}}}`
-    written = json_text_on(bench, exit_code: 0)
-    expect fields(json.parse(written).at("clocks"), status_fields)
-      == List.filled(50, "cross-checked 0")
-  })
-}
-
-test "a counter that recovers gets work again" with scenarios {
-  with_tool(() => {
-    write_plan(numbered_clocks(40), 4, max_repeats: 5)
-    bench = `{"counters": {"c1": {"bias_ps": 400, "step_ps": -400, "step_after": 3}}}`
-    written = json_text_on(bench, exit_code: 0)
-    document = json.parse(written)
-    expect fields(document.at("clocks"), status_fields) == List.filled(40, "cross-checked 0")
-
-    on_c1 = document.at("loops")
-      .items()
-      .filter(entry => fields(entry.at("measurements"), ["counter"]).has("c1"))
-      .map(entry => (entry.at("round").int(), entry.at("verdict").text() == "good"))
-    expect on_c1[..3] == [(1, false), (2, false), (3, false)]
-    expect on_c1.size > 3 and on_c1[3..].all(((_, is_good)) => is_good)
-  })
-}
-
-test "a cross-checked clock says how many bad loops came before its good one" with scenarios {
-  with_tool(() => {
-    write_plan(["A"], 2, max_repeats: 5)
-    (bad_loops, remark) = each((0, ""), (1, ", after 1 bad loop"), (2, ", after 2 bad loops"))
-    recovering = CounterModel { bias_ps: 400, step_ps: -400, step_after: bad_loops }
-    write_file("bench", json.encode(Bench { counters: Map.of_pairs([("c1", recovering)]) }))
-    run = run_command("plan bench")
-    expect findings_in(run.stdout)
-      == ["A cross-checked 0 ps round {bad_loops + 1} by c1, against 0 ps by c2{remark}"]
-    expect run.exit_code == 0
-  })
-}
-
-type Few = Int where 0 <= it <= 4
-
-// For each counter, how many readings it takes to recover from a bias, and whether it's late.
-type Recoveries = List<(Few, Bool)> where 2 <= it.size <= 6
-
-test "both reports count a clock's bad loops, if it has any and is cross-checked" (
-  more_clocks: Few,
-  max_repeats: Few,
-  recoveries: Recoveries,
-) with scenarios {
-  with_tool(() => {
-    names = numbered_clocks(1 + more_clocks)
-    write_plan(names, recoveries.size, max_repeats)
-    var bench = Bench {}
-    for i, (step_after, is_late) in recoveries {
-      fault: Fault? = if is_late { :late } else { none }
-      bench.counters["c{i + 1}"] = CounterModel { bias_ps: 400, step_ps: -400, step_after, fault }
-    }
-
-    write_file("bench", json.encode(bench))
-    found = findings_in(run_command("plan bench").stdout)
-    written = run_command("--json plan bench").stdout
-    document = json.parse(written)
-    bad = document.at("loops").items().filter(entry => entry.at("verdict").text() == "bad")
-    for i, name in names {
-      count = bad.count(entry => fields(entry.at("measurements"), ["to"]).has(name))
-      entry = document.at("clocks").item(i)
-      if count > 0 and entry.at("status").text() == "cross-checked" {
-        expect entry.at("bad_loops").json() == "{count}"
-        expect found[i].ends_with(", after {count.with_noun("bad loop")}")
-      } else {
-        expect entry.get("bad_loops") is none and not found[i].contains("bad loop")
-      }
-    }
-  })
-}
-
 // The round and the counters of the route that gives a clock its offset.
 fn route_of(entry: json.Node) -> Text {
   route = entry.at("routes").item(0)
@@ -874,48 +905,5 @@ test "a longer route that was on time beats a late direct one" with scenarios {
     expect fields(document.at("clocks"), status_fields) == ["unchecked 700", "unchecked -300"]
     expect document.at("clocks").items().map(entry => route_of(entry))
       == [`round 1 by ["c2","c3"]`, `round 1 by ["c3"]`]
-  })
-}
-
-test "the last round before the deadline goes to untried clocks, and not to a repeat"
-    with scenarios {
-  with_tool(() => {
-    times = `"settle_ms": 100, "gate_ms": 100, "deadline_ms": 850`
-    write_plan(["A", "B", "C", "D", "E"], 4, max_repeats: 5, times: times)
-    bench = `{"counters": {"c1": {"fault": "jammed_switch"}, "c2": {"fault": "late"},`
-      + `"c3": {"fault": "jammed_switch"}, "c4": {"fault": "late"}}}`
-    written = json_text_on(bench, exit_code: 1)
-    document = json.parse(written)
-    expect not written.contains("not_reached") and document.at("ending").text() == "deadline"
-    expect fields(document.at("clocks"), status_fields)[2..] == List.filled(3, "unchecked 0")
-    expect [2, 3, 4].map(at => route_of(document.at("clocks").item(at)))
-      == [`round 2 by ["c4"]`, `round 3 by ["c2"]`, `round 3 by ["c4"]`]
-  })
-}
-
-// Runs A and B on counters with these biases, and returns each one's status, offset and bad loops.
-fn two_clocks_on(biases_ps: [Int], max_repeats: Int, exit_code: u8) -> List<Text> {
-  write_plan(["A", "B"], biases_ps.size, max_repeats)
-  var bench = Bench {}
-  for i, bias_ps in biases_ps { bench.counters["c{i + 1}"] = CounterModel { bias_ps } }
-  written = json_text_on(json.encode(bench), exit_code)
-  entries = json.parse(written).at("clocks")
-  found = fields(entries, status_fields)
-  List.filled_by(2, i => "{found[i]}, {entries.item(i).at("bad_loops").opt_int() else 0} bad")
-}
-
-test "one repeat is enough if any three of the other counters make a good loop" with scenarios {
-  with_tool(() => {
-    expect two_clocks_on([400, 10, 10, 10, 10, 10], max_repeats: 1, exit_code: 0)
-      == ["cross-checked 10, 1 bad", "cross-checked -10, 1 bad"]
-  })
-}
-
-test "it takes three repeats if only two of the other counters make a good loop" with scenarios {
-  with_tool(() => {
-    expect two_clocks_on([12, 12, 12, 400], max_repeats: 2, exit_code: 1)
-      == ["cross-checked 12, 2 bad", "unavailable routes_disagree, 0 bad"]
-    expect two_clocks_on([12, 12, 12, 400], max_repeats: 3, exit_code: 0)
-      == ["cross-checked 12, 2 bad", "cross-checked 12, 3 bad"]
   })
 }
