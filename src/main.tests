@@ -424,6 +424,82 @@ test "both reports count a clock's bad loops, if it has any and is cross-checked
   }
 }
 
+// ---- Unchecked offsets, and counters in doubt
+
+test "no offset comes from a counter that spoiled every judged loop it was in" with scenarios {
+  plan = PlanFile {
+    clocks: ["A", "B", "C", "D", "E", "F", "G", "H", "I"],
+    counters: numbered_counters(4),
+    max_repeats: 0,
+  }
+
+  bench = BenchFile(counters: [("c1", biased(400)), ("c4", jammed)])
+  expect rows(text_report_on(plan, bench, exit_code: 1), :clocks) == [
+    "A unavailable the routes disagree",
+    "B unavailable the routes disagree",
+    "C unavailable its routes use a counter in doubt",
+    "D unchecked 0 ps round 2 by c2 alone",
+    "E unavailable the routes disagree",
+    "F unavailable the routes disagree",
+    "G cross-checked 0 ps round 5 by c2, against 0 ps by c3",
+    "H cross-checked 0 ps round 6 by c2, against 0 ps by c3",
+    "I cross-checked 0 ps round 7 by c2, against 0 ps by c3",
+  ]
+
+  expect json_report_on(plan, bench, exit_code: 1).at("clocks").item(2).json()
+    == `{"clock":"C","status":"unavailable","reason":"counter_in_doubt","routes":[]}`
+}
+
+test "a sound counter is in doubt too, if its only judged loop is a later bad one" with scenarios {
+  plan = PlanFile { clocks: ["A", "B", "C", "D"], counters: numbered_counters(3), max_repeats: 0 }
+  bench = BenchFile([("B", dead)], [("c2", biased(400))])
+  expect rows(text_report_on(plan, bench, exit_code: 1), :clocks) == [
+    "A unavailable its routes use a counter in doubt",
+    "B unavailable no usable route",
+    "C unavailable the routes disagree",
+    "D unavailable the routes disagree",
+  ]
+}
+
+test "a good loop takes a counter out of doubt" with scenarios {
+  clocks: List<Text> = ["A", "B", "C", "D", "E", "F"]
+  plan = PlanFile { clocks, counters: numbered_counters(3), max_repeats: 0 }
+  output = text_report_on(plan, BenchFile([("B", dead)], [("c3", biased(400))]), exit_code: 1)
+  expect rows(output, :clocks)[0] == "A unchecked 0 ps round 1 by c1 alone"
+  expect output.contains("Round 2: BAD loop")
+}
+
+test "a faulty counter that was in no bad loop still gives an unchecked offset" with scenarios {
+  plan = PlanFile { clocks: ["A", "B"], counters: numbered_counters(3), max_repeats: 0 }
+  output = text_report_on(plan, BenchFile([("B", dead)], [("c1", biased(400))]), exit_code: 1)
+  expect rows(output, :clocks)[0] == "A unchecked +400 ps round 1 by c1 alone"
+}
+
+const late_and_biased = CounterFields { fault: "late", bias_ps: 400 }
+
+test "a reading that was on time gives the unchecked offset, and not a late one" with scenarios {
+  plan = PlanFile { clocks: ["A"], counters: numbered_counters(3), timeout_ms: 100, max_repeats: 5 }
+  bench = BenchFile(counters: [("c1", late_and_biased), ("c3", jammed)])
+  document = json_report_on(plan, bench, exit_code: 1)
+  expect fields(document.at("clocks"), clock_fields) == ["A unchecked 0"]
+  expect routes(document) == ["0 in round 1 by c2"]
+  expect not document.json().contains("bad_loops")
+}
+
+test "a longer route that was on time beats a late direct one" with scenarios {
+  plan = PlanFile {
+    clocks: ["A", "B"],
+    counters: numbered_counters(3),
+    timeout_ms: 100,
+    max_repeats: 0,
+  }
+
+  bench = BenchFile([("A", offset(700)), ("B", offset(-300))], [("c1", late_and_biased)])
+  document = json_report_on(plan, bench, exit_code: 1)
+  expect fields(document.at("clocks"), clock_fields) == ["A unchecked 700", "B unchecked -300"]
+  expect routes(document) == ["700 in round 1 by c2 + c3", "-300 in round 1 by c3"]
+}
+
 // ---- Tests that don't use the helpers above yet
 
 const plan_file = `{"reference": "REF", "clocks": ["A", "B", "C"], "counters": ["c1", "c2", "c3"],`
@@ -434,98 +510,11 @@ fn with_tool(scene: fn()) {
   scenarios.run(main, autostart: false, files: [("plan", plan_file), ("bench", "\{}")], scene)
 }
 
-// Writes a plan for counters c1, c2, …, with a tolerance of 30 ps.
-fn write_plan(
-  names: [Text],
-  counter_count: Size,
-  max_repeats: Int,
-  times: Str = `"settle_ms": 5, "gate_ms": 10, "deadline_ms": 9000, "timeout_ms": 100`,
-) {
-  clock_list = names.map(name => json.quote(name)).join(", ")
-  counter_list = List.filled_by(counter_count, i => json.quote("c{i + 1}")).join(", ")
-  write_file(
-    "plan",
-    """
-      \{"reference": "R", "clocks": [{clock_list}], "counters": [{counter_list}], "tolerance_ps": 30,
-      {times}, "max_repeats": {max_repeats}}
-      """,
-  )
-}
-
 // The rows of the report's table, without their intervals or padding.
 fn findings_in(output: Str) -> List<Text> {
   found = output.split_text("\n\n").get(1) else panic("the report has no table")
   found.lines()[1..].map(row => {
     row.words().filter(word => word != "to" and not word.ends_with("ms")).join(" ")
-  })
-}
-
-test "no offset comes from a counter that spoiled every judged loop it was in" with scenarios {
-  with_tool(() => {
-    write_plan(["A", "B", "C", "D", "E", "F", "G", "H", "I"], 4, max_repeats: 0)
-    write_file("bench", `{"counters": {"c1": {"bias_ps": 400}, "c4": {"fault": "jammed_switch"}}}`)
-    run = run_command("plan bench")
-    expect findings_in(run.stdout) == [
-      "A unavailable the routes disagree",
-      "B unavailable the routes disagree",
-      "C unavailable its routes use a counter in doubt",
-      "D unchecked 0 ps round 2 by c2 alone",
-      "E unavailable the routes disagree",
-      "F unavailable the routes disagree",
-      "G cross-checked 0 ps round 5 by c2, against 0 ps by c3",
-      "H cross-checked 0 ps round 6 by c2, against 0 ps by c3",
-      "I cross-checked 0 ps round 7 by c2, against 0 ps by c3",
-    ]
-
-    json_run = run_command("--json plan bench")
-    expect json.parse(json_run.stdout).at("clocks").item(2).json()
-      == `{"clock":"C","status":"unavailable","reason":"counter_in_doubt","routes":[]}`
-    expect run.exit_code == 1 and json_run.exit_code == 1
-  })
-}
-
-test "a sound counter is in doubt too, if its only judged loop is a later bad one" with scenarios {
-  with_tool(() => {
-    write_plan(["A", "B", "C", "D"], 3, max_repeats: 0)
-    write_file(
-      "bench",
-      `{"clocks": {"B": {"is_dead": true}}, "counters": {"c2": {"bias_ps": 400}}}`,
-    )
-    run = run_command("plan bench")
-    expect findings_in(run.stdout) == [
-      "A unavailable its routes use a counter in doubt",
-      "B unavailable no usable route",
-      "C unavailable the routes disagree",
-      "D unavailable the routes disagree",
-    ]
-
-    expect run.exit_code == 1
-  })
-}
-
-test "a good loop takes a counter out of doubt" with scenarios {
-  with_tool(() => {
-    write_plan(["A", "B", "C", "D", "E", "F"], 3, max_repeats: 0)
-    write_file(
-      "bench",
-      `{"clocks": {"B": {"is_dead": true}}, "counters": {"c3": {"bias_ps": 400}}}`,
-    )
-    run = run_command("plan bench")
-    expect findings_in(run.stdout)[0] == "A unchecked 0 ps round 1 by c1 alone"
-    expect run.exit_code == 1 and run.stdout.contains("Round 2: BAD loop")
-  })
-}
-
-test "a faulty counter that was in no bad loop still gives an unchecked offset" with scenarios {
-  with_tool(() => {
-    write_plan(["A", "B"], 3, max_repeats: 0)
-    write_file(
-      "bench",
-      `{"clocks": {"B": {"is_dead": true}}, "counters": {"c1": {"bias_ps": 400}}}`,
-    )
-    run = run_command("plan bench")
-    expect findings_in(run.stdout)[0] == "A unchecked +400 ps round 1 by c1 alone"
-    expect run.exit_code == 1
   })
 }
 
@@ -873,37 +862,5 @@ test "a counter that was in a bad loop and in no good one gives no last resort" 
     expect not run.stdout.contains("good loop")
     expect findings_in(run.stdout)
       == ["A", "B", "C", "D"].map(clock => "{clock} unavailable the routes disagree")
-  })
-}
-
-// The round and the counters of the route that gives a clock its offset.
-fn route_of(entry: json.Node) -> Text {
-  route = entry.at("routes").item(0)
-  "round {route.at("round").int()} by {route.at("counters").json()}"
-}
-
-test "a reading that was on time gives the unchecked offset, and not a late one" with scenarios {
-  with_tool(() => {
-    write_plan(["A"], 3, max_repeats: 5)
-    bench =
-      `{"counters": {"c1": {"fault": "late", "bias_ps": 400}, "c3": {"fault": "jammed_switch"}}}`
-    written = json_text_on(bench, exit_code: 1)
-    document = json.parse(written)
-    expect fields(document.at("clocks"), status_fields) == ["unchecked 0"]
-    expect route_of(document.at("clocks").item(0)) == `round 1 by ["c2"]`
-    expect not written.contains("bad_loops")
-  })
-}
-
-test "a longer route that was on time beats a late direct one" with scenarios {
-  with_tool(() => {
-    write_plan(["A", "B"], 3, max_repeats: 0)
-    bench = `{"clocks": {"A": {"offset_ps": 700}, "B": {"offset_ps": -300}},`
-      + `"counters": {"c1": {"fault": "late", "bias_ps": 400}}}`
-    written = json_text_on(bench, exit_code: 1)
-    document = json.parse(written)
-    expect fields(document.at("clocks"), status_fields) == ["unchecked 700", "unchecked -300"]
-    expect document.at("clocks").items().map(entry => route_of(entry))
-      == [`round 1 by ["c2","c3"]`, `round 1 by ["c3"]`]
   })
 }
