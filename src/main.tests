@@ -500,6 +500,118 @@ test "a longer route that was on time beats a late direct one" with scenarios {
   expect routes(document) == ["700 in round 1 by c2 + c3", "-300 in round 1 by c3"]
 }
 
+// ---- Last resorts
+
+fn last_resort_plan(clocks: [Text], max_repeats: Int) -> PlanFile {
+  PlanFile { clocks, counters: numbered_counters(3), max_repeats, last_resort: true }
+}
+
+const three_offsets: List<(Text, ClockFields)> = [
+  ("A", offset(100)),
+  ("B", offset(200)),
+  ("C", offset(700)),
+]
+
+const four_offsets: List<(Text, ClockFields)> = three_offsets + [("D", offset(-300))]
+
+// This fault begins after the first round, whose good loop checks A and B.
+fn stepping(step_ps: Int) -> CounterFields { CounterFields { step_ps, step_after: 1 } }
+
+const all_step: List<(Text, CounterFields)> = [
+  ("c1", stepping(50)),
+  ("c2", stepping(400)),
+  ("c3", stepping(-900)),
+]
+
+const a_and_b_checked: List<Text> = ["A cross-checked 100", "B cross-checked 200"]
+
+test "a clock whose routes disagree gets a last resort, which is marked as one" with scenarios {
+  plan = last_resort_plan(["A", "B", "C", "D"], max_repeats: 0)
+  bench = BenchFile(four_offsets, [("c2", stepping(400))])
+  expect rows(text_report_on(plan, bench, exit_code: 1), :clocks) == [
+    "A cross-checked +100 ps round 1 by c1, against +100 ps by c2 + c3",
+    "B cross-checked +200 ps round 1 by c3, against +200 ps by c1 + c2",
+    "C unchecked +700 ps round 2 by c1 alone, as a last resort",
+    "D unchecked -300 ps round 2 by c3 alone, as a last resort",
+  ]
+
+  expect json_report_on(plan, bench, exit_code: 1)
+    .at("clocks")
+    .item(2)
+    .json()
+    .starts_with(
+      `{"clock":"C","status":"unchecked","offset_ps":"700","is_last_resort":true,`
+        + `"routes":[{"round":2,"counters":["c1"],"offset_ps":"700","interval"`
+    )
+}
+
+test "with last_resort false, a clock whose routes disagree is unavailable" with scenarios {
+  plan = PlanFile { ..last_resort_plan(["A", "B", "C", "D"], max_repeats: 0), last_resort: false }
+  document = json_report_on(plan, BenchFile(four_offsets, [("c2", stepping(400))]), exit_code: 1)
+  expect fields(document.at("clocks"), clock_fields)
+    == a_and_b_checked + ["C unavailable routes_disagree", "D unavailable routes_disagree"]
+  expect routes(document)[2..] == ["", ""]
+}
+
+// C's readings count as 750, 300, -200, 650, 1100 and 1600.
+test "of six readings, the last resort is the third lowest" with scenarios {
+  plan = last_resort_plan(["A", "B", "C"], max_repeats: 2)
+  document = json_report_on(plan, BenchFile(three_offsets, all_step), exit_code: 1)
+  expect fields(document.at("clocks"), clock_fields)
+    == a_and_b_checked + ["C unchecked 650 is_last_resort=true"]
+  expect routes(document)[2] == "650 in round 3 by c1"
+}
+
+// C's count as 750, 750, 300, -200 and 300, and D's as 600, -1200, -350, 100 and -350.
+test "of equal readings, the last resort is the one that the report lists first" with scenarios {
+  plan = last_resort_plan(["A", "B", "C", "D"], max_repeats: 2)
+  document = json_report_on(plan, BenchFile(four_offsets, all_step), exit_code: 1)
+  expect fields(document.at("clocks"), clock_fields)
+    == a_and_b_checked
+      + ["C unchecked 300 is_last_resort=true", "D unchecked -350 is_last_resort=true"]
+  expect routes(document)[2..] == ["300 in round 3 by c2", "-350 in round 4 by c1"]
+}
+
+test "a last resort has its counter's zero taken off" with scenarios {
+  plan = PlanFile {
+    ..last_resort_plan(["A", "B", "C", "D", "E"], max_repeats: 0),
+    zeroing: ZeroingFields { readings: 1 },
+  }
+
+  c2 = CounterFields { bias_ps: 120, step_ps: 400, step_after: 2 }
+  bench =
+    BenchFile(four_offsets + [("E", dead)], [("c1", biased(350)), ("c2", c2), ("c3", biased(-460))])
+  document = json_report_on(plan, bench, exit_code: 1)
+  expect fields(document.at("clocks"), clock_fields)
+    == a_and_b_checked + [
+      "C unchecked 700 is_last_resort=true",
+      "D unchecked -300 is_last_resort=true",
+      "E unavailable no_usable_route",
+    ]
+
+  expect routes(document)[2..] == ["700 in round 2 by c1", "-300 in round 2 by c3", ""]
+  expect fields(document.at("loops").item(1).at("measurements"), ["counter", "raw_ps"])
+    == ["c1 1050", "c2 -480", "c3 -160"]
+}
+
+// C's readings count as 700, in the loop that D spoiled, and then 700 and 300.
+test "a reading in a loop that wasn't judged counts toward a last resort" with scenarios {
+  plan = last_resort_plan(["A", "B", "C", "D"], max_repeats: 1)
+  bench = BenchFile(three_offsets + [("D", dead)], [("c2", stepping(400))])
+  document = json_report_on(plan, bench, exit_code: 1)
+  expect fields(document.at("clocks"), clock_fields)
+    == a_and_b_checked + ["C unchecked 700 is_last_resort=true", "D unavailable no_usable_route"]
+  expect routes(document)[2..] == ["700 in round 2 by c1", ""]
+}
+
+test "a counter that was in a bad loop and in no good one gives no last resort" with scenarios {
+  plan = last_resort_plan(["A", "B", "C", "D"], max_repeats: 0)
+  output = text_report_on(plan, BenchFile(four_offsets, [("c1", biased(-400))]), exit_code: 1)
+  expect not output.contains("good loop")
+  expect rows(output, :clocks)
+    == plan.clocks.map(clock => "{clock} unavailable the routes disagree")
+}
+
 // ---- Tests that don't use the helpers above yet
 
 const plan_file = `{"reference": "REF", "clocks": ["A", "B", "C"], "counters": ["c1", "c2", "c3"],`
@@ -724,143 +836,5 @@ test "a corrected reading may be too large for any counter to give" with scenari
     expect fields(document.at("clocks"), status_fields) == ["cross-checked 9223372036854775857"]
     expect fields(document.at("loops").item(0).at("measurements"), ["counter", "raw_ps"])[0]
       == "c1 9223372036854775757"
-  })
-}
-
-// Writes a plan for three counters. `extra` has any further fields, each after a comma.
-fn write_last_resort_plan(
-  names: [Text],
-  max_repeats: Int,
-  last_resort: Str = "true",
-  extra: Str = "",
-) {
-  write_file(
-    "plan",
-    """
-      \{"reference": "R", "clocks": {json.encode(copy names)}, "counters": ["c1", "c2", "c3"],
-      "tolerance_ps": 30, "settle_ms": 5, "gate_ms": 10, "deadline_ms": 8000,
-      "max_repeats": {max_repeats}, "last_resort": {last_resort}{extra}}
-      """,
-  )
-}
-
-// A bench with A at +100 ps, B at +200 ps and C at +700 ps. Other clocks each come after a comma.
-fn bench_of(other_clocks: Str, counters: Str) -> Text {
-  known = `"A": {"offset_ps": 100}, "B": {"offset_ps": 200}, "C": {"offset_ps": 700}`
-  """
-    \{"clocks": \{{known}{other_clocks}}, "counters": \{{counters}}}
-    """
-}
-
-const clock_d = `, "D": {"offset_ps": -300}`
-
-// These faults begin after the first round, whose good loop checks A and B.
-const c2_steps = `"c2": {"step_ps": 400, "step_after": 1}`
-
-const all_step = `"c1": {"step_ps": 50, "step_after": 1}, `
-  + c2_steps
-  + `, "c3": {"step_ps": -900, "step_after": 1}`
-
-// The JSON report's clocks after A and B, which have to be cross-checked, without their intervals.
-fn later_clocks(written: Str) -> List<Text> {
-  entries = json.parse(written).at("clocks").items().map(entry => entry.json())
-  expect entries[0].starts_with(`{"clock":"A","status":"cross-checked","offset_ps":"100","routes"`)
-  expect entries[1].starts_with(`{"clock":"B","status":"cross-checked","offset_ps":"200","routes"`)
-  entries[2..].map(entry => copy entry.cut_text(`,"interval"`).0)
-}
-
-fn last_resort_entry(clock: Str, offset_ps: Int, round: Int, counter: Str) -> Text {
-  "\{\"clock\":\"{clock}\",\"status\":\"unchecked\",\"offset_ps\":\"{offset_ps}\","
-    + `"is_last_resort":true,`
-    + "\"routes\":[\{\"round\":{round},\"counters\":[\"{counter}\"],\"offset_ps\":\"{offset_ps}\""
-}
-
-fn unavailable_entry(clock: Str, reason: Str) -> Text {
-  "\{\"clock\":\"{clock}\",\"status\":\"unavailable\",\"reason\":\"{reason}\",\"routes\":[]}"
-}
-
-test "a clock whose routes disagree gets a last resort, which is marked as one" with scenarios {
-  with_tool(() => {
-    write_last_resort_plan(["A", "B", "C", "D"], max_repeats: 0)
-    write_file("bench", bench_of(clock_d, c2_steps))
-    run = run_command("plan bench")
-    expect findings_in(run.stdout) == [
-      "A cross-checked +100 ps round 1 by c1, against +100 ps by c2 + c3",
-      "B cross-checked +200 ps round 1 by c3, against +200 ps by c1 + c2",
-      "C unchecked +700 ps round 2 by c1 alone, as a last resort",
-      "D unchecked -300 ps round 2 by c3 alone, as a last resort",
-    ]
-
-    expect run.exit_code == 1
-  })
-}
-
-test "with last_resort false, a clock whose routes disagree is unavailable" with scenarios {
-  with_tool(() => {
-    write_last_resort_plan(["A", "B", "C", "D"], max_repeats: 0, last_resort: "false")
-    expect later_clocks(json_text_on(bench_of(clock_d, c2_steps), exit_code: 1))
-      == [unavailable_entry("C", "routes_disagree"), unavailable_entry("D", "routes_disagree")]
-  })
-}
-
-// C's readings count as 750, 300, -200, 650, 1100 and 1600.
-test "of six readings, the last resort is the third lowest" with scenarios {
-  with_tool(() => {
-    write_last_resort_plan(["A", "B", "C"], max_repeats: 2)
-    expect later_clocks(json_text_on(bench_of("", all_step), exit_code: 1))
-      == [last_resort_entry("C", 650, round: 3, counter: "c1")]
-  })
-}
-
-// C's count as 750, 750, 300, -200 and 300, and D's as 600, -1200, -350, 100 and -350.
-test "of equal readings, the last resort is the one that the report lists first" with scenarios {
-  with_tool(() => {
-    write_last_resort_plan(["A", "B", "C", "D"], max_repeats: 2)
-    expect later_clocks(json_text_on(bench_of(clock_d, all_step), exit_code: 1)) == [
-      last_resort_entry("C", 300, round: 3, counter: "c2"),
-      last_resort_entry("D", -350, round: 4, counter: "c1"),
-    ]
-  })
-}
-
-test "a last resort has its counter's zero taken off" with scenarios {
-  with_tool(() => {
-    zeroing = `, "zeroing": {"readings": 1, "max_spread_ps": 20, "max_delay_ps": 1000}`
-    write_last_resort_plan(["A", "B", "C", "D", "E"], max_repeats: 0, extra: zeroing)
-    counters = `"c1": {"bias_ps": 350}, "c2": {"bias_ps": 120, "step_ps": 400, "step_after": 2},`
-      + `"c3": {"bias_ps": -460}`
-    written = json_text_on(bench_of(clock_d + `, "E": {"is_dead": true}`, counters), exit_code: 1)
-    expect later_clocks(written) == [
-      last_resort_entry("C", 700, round: 2, counter: "c1"),
-      last_resort_entry("D", -300, round: 2, counter: "c3"),
-      unavailable_entry("E", "no_usable_route"),
-    ]
-
-    document = json.parse(written)
-    expect fields(document.at("loops").item(1).at("measurements"), ["counter", "raw_ps"])
-      == ["c1 1050", "c2 -480", "c3 -160"]
-  })
-}
-
-// C's readings count as 700, in the loop that D spoiled, and then 700 and 300.
-test "a reading in a loop that wasn't judged counts toward a last resort" with scenarios {
-  with_tool(() => {
-    write_last_resort_plan(["A", "B", "C", "D"], max_repeats: 1)
-    written = json_text_on(bench_of(`, "D": {"is_dead": true}`, c2_steps), exit_code: 1)
-    expect later_clocks(written) == [
-      last_resort_entry("C", 700, round: 2, counter: "c1"),
-      unavailable_entry("D", "no_usable_route"),
-    ]
-  })
-}
-
-test "a counter that was in a bad loop and in no good one gives no last resort" with scenarios {
-  with_tool(() => {
-    write_last_resort_plan(["A", "B", "C", "D"], max_repeats: 0)
-    write_file("bench", bench_of(clock_d, `"c1": {"bias_ps": -400}`))
-    run = run_command("plan bench")
-    expect not run.stdout.contains("good loop")
-    expect findings_in(run.stdout)
-      == ["A", "B", "C", "D"].map(clock => "{clock} unavailable the routes disagree")
   })
 }
