@@ -2,7 +2,6 @@
 // `BenchFile`, and most then call `text_report_on` or `json_report_on`. The helpers come first, and
 // then the tests by subject, so put a new test under the heading that it belongs to.
 import server/scenarios { CommandResult, run_command, start_command, wait, write_file }
-import ./bench { ClockModel, CounterModel }
 import ./helpers { numbered_clocks, numbered_counters }
 
 // ---- Writing a plan and a bench
@@ -122,6 +121,7 @@ fn fields(list: json.Node, names: [Str]) -> List<Text> {
 }
 
 const clock_fields = ["clock", "status", "offset_ps", "bad_loops", "is_last_resort", "reason"]
+const counter_fields = ["counter", "status", "reason", "zero_ps", "spread_ps"]
 
 // Each clock's routes in the JSON report, beginning with the one that gives its offset.
 fn routes(document: json.Tree) -> List<Text> {
@@ -612,229 +612,163 @@ test "a counter that was in a bad loop and in no good one gives no last resort" 
     == plan.clocks.map(clock => "{clock} unavailable the routes disagree")
 }
 
-// ---- Tests that don't use the helpers above yet
-
-const plan_file = `{"reference": "REF", "clocks": ["A", "B", "C"], "counters": ["c1", "c2", "c3"],`
-  + `"tolerance_ps": 10, "settle_ms": 2000, "gate_ms": 10000, "deadline_ms": 600000}`
-
-// Runs a test's commands on a machine that has the files `plan` and `bench`.
-fn with_tool(scene: fn()) {
-  scenarios.run(main, autostart: false, files: [("plan", plan_file), ("bench", "\{}")], scene)
-}
-
-// The rows of the report's table, without their intervals or padding.
-fn findings_in(output: Str) -> List<Text> {
-  found = output.split_text("\n\n").get(1) else panic("the report has no table")
-  found.lines()[1..].map(row => {
-    row.words().filter(word => word != "to" and not word.ends_with("ms")).join(" ")
-  })
-}
-
-// Writes a plan with zeroing for counters c1, c2, ….
-fn write_zeroed_plan(
-  names: [Text],
-  counter_count: Size,
-  readings: Int,
-  max_spread_ps: Int = 20,
-  max_delay_ps: Int = 1000,
-  tolerance_ps: Int = 30,
-  deadline_ms: Int = 9000,
-  timeout_ms: Int = 100,
-) {
-  counters = List.filled_by(counter_count, i => "c{i + 1}")
-  write_file(
-    "plan",
-    """
-      \{"reference": "R", "clocks": {json.encode(copy names)}, "counters": {json.encode(counters)},
-      "tolerance_ps": {tolerance_ps}, "settle_ms": 5, "gate_ms": 10, "deadline_ms": {deadline_ms},
-      "timeout_ms": {timeout_ms}, "zeroing": \{"readings": {readings},
-      "max_spread_ps": {max_spread_ps}, "max_delay_ps": {max_delay_ps}}}
-      """,
-  )
-}
-
-test "if every counter fails its zeroing, the campaign is finished and says why" with scenarios {
-  with_tool(() => {
-    write_zeroed_plan(["A", "B"], 1, readings: 1, max_delay_ps: 0)
-    (bench, reason) = each(
-      (`{"counters": {"c1": {"bias_ps": 1}}}`, "no counter passed its zeroing"),
-      (`{"clocks": {"R": {"is_dead": true}}}`, "the reference gave no signal"),
-    )
-    write_file("bench", bench)
-    run = run_command("plan bench")
-    expect findings_in(run.stdout) == ["A unavailable {reason}", "B unavailable {reason}"]
-    expect run.exit_code == 1 and run.stdout.contains("Finished after")
-  })
-}
-
-// The rows of the report's table of counters, without their padding.
-fn counters_in(output: Str) -> List<Text> {
-  found = output.split_text("\n\n").get(2) else panic("the report has no table of counters")
-  found.lines()[1..].map(row => row.words().list().join(" "))
-}
+// ---- Zeroing
 
 test "zeroing takes out delays that the loops couldn't see" with scenarios {
-  with_tool(() => {
-    names = List.filled_by(12, i => "K{i + 1}")
-    write_zeroed_plan(names, 6, readings: 4)
-    biases = [350, 120, -460, 800, 90, 240]
-    bench = Bench {
-      clocks: Map.of_pairs(
-        List.filled_by(12, i => (names[i], ClockModel { offset_ps: 100 * (i + 1) }))
-      ),
-      counters: Map.of_pairs(
-        List.filled_by(6, i => ("c{i + 1}", CounterModel { bias_ps: biases[i] }))
-      ),
-    }
+  plan = PlanFile {
+    clocks: numbered_clocks(12),
+    counters: numbered_counters(6),
+    zeroing: ZeroingFields { readings: 4 },
+  }
 
-    write_file("bench", json.encode(bench))
-    run = run_command("plan bench")
-    expect counters_in(run.stdout) == [
-      "c1 passed +350 ps 0 ps 3 0",
-      "c2 passed +120 ps 0 ps 3 0",
-      "c3 passed -460 ps 0 ps 3 0",
-      "c4 passed +800 ps 0 ps 3 0",
-      "c5 passed +90 ps 0 ps 3 0",
-      "c6 passed +240 ps 0 ps 3 0",
-    ]
+  biases_ps = [350, 120, -460, 800, 90, 240]
+  bench = BenchFile(
+    clocks: List.filled_by(12, i => (plan.clocks[i], offset(100 * (i + 1)))),
+    counters: List.filled_by(6, i => (plan.counters[i], biased(biases_ps[i]))),
+  )
+  output = text_report_on(plan, bench, exit_code: 0)
+  expect rows(output, :counters) == [
+    "c1 passed +350 ps 0 ps 3 0",
+    "c2 passed +120 ps 0 ps 3 0",
+    "c3 passed -460 ps 0 ps 3 0",
+    "c4 passed +800 ps 0 ps 3 0",
+    "c5 passed +90 ps 0 ps 3 0",
+    "c6 passed +240 ps 0 ps 3 0",
+  ]
 
-    found = findings_in(run.stdout)
-    for i, name in names {
-      expect found[i].starts_with("{name} cross-checked +{100 * (i + 1)} ps")
-    }
+  clock_rows = rows(output, :clocks)
+  for i, name in plan.clocks {
+    expect clock_rows[i].starts_with("{name} cross-checked +{100 * (i + 1)} ps")
+  }
 
-    verdicts = run.stdout.lines().filter(line => line.starts_with("Round"))
-    expect verdicts.size == 6 and verdicts.all(line => line.ends_with("which sums to 0 ps"))
-    expect run.exit_code == 0
-  })
+  verdicts = output.lines().filter(line => line.starts_with("Round"))
+  expect verdicts.size == 6 and verdicts.all(line => line.ends_with("which sums to 0 ps"))
 }
 
 test "the loops catch a counter that steps after its zeroing" with scenarios {
-  with_tool(() => {
-    write_zeroed_plan(["A", "B"], 3, readings: 2)
-    write_file(
-      "bench",
-      `{"clocks": {"A": {"offset_ps": 700}, "B": {"offset_ps": -300}}, "counters": {`
-        + `"c1": {"bias_ps": 100, "step_ps": 400, "step_after": 2},`
-        + `"c2": {"bias_ps": 250}, "c3": {"bias_ps": -80}}}`,
-    )
-    run = run_command("plan bench")
-    expect counters_in(run.stdout)[0] == "c1 passed +100 ps 0 ps 0 3"
-    expect run.stdout.contains("Round 1: BAD loop, which sums to +400 ps")
-    expect findings_in(run.stdout) == [
-      "A cross-checked +700 ps round 4 by c3, against +700 ps by c2, after 2 bad loops",
-      "B cross-checked -300 ps round 5 by c2, against -300 ps by c3, after 2 bad loops",
-    ]
-
-    expect run.exit_code == 0
-  })
+  zeroing = ZeroingFields { readings: 2 }
+  plan = PlanFile { clocks: ["A", "B"], counters: numbered_counters(3), zeroing }
+  c1 = CounterFields { bias_ps: 100, step_ps: 400, step_after: 2 }
+  bench = BenchFile(clocks: [("A", offset(700)), ("B", offset(-300))], counters: [
+    ("c1", c1),
+    ("c2", biased(250)),
+    ("c3", biased(-80)),
+  ])
+  output = text_report_on(plan, bench, exit_code: 0)
+  expect rows(output, :counters)[0] == "c1 passed +100 ps 0 ps 0 3"
+  expect output.contains("Round 1: BAD loop, which sums to +400 ps")
+  expect rows(output, :clocks) == [
+    "A cross-checked +700 ps round 4 by c3, against +700 ps by c2, after 2 bad loops",
+    "B cross-checked -300 ps round 5 by c2, against -300 ps by c3, after 2 bad loops",
+  ]
 }
-
-// Runs the plan on this bench, and returns the JSON report.
-fn json_text_on(bench: Str, exit_code: u8) -> Text {
-  write_file("bench", bench)
-  run = run_command("--json plan bench")
-  expect run.exit_code == exit_code
-  run.stdout
-}
-
-const zeroing_fields = ["counter", "status", "reason", "zero_ps", "spread_ps"]
-const status_fields = ["status", "offset_ps", "reason"]
 
 test "counters that fail their zeroing are in no loop, and aren't waited for again" with scenarios {
-  with_tool(() => {
-    names = List.filled_by(20, i => "K{i + 1}")
-    write_zeroed_plan(names, 7, 3, 0, 400, deadline_ms: 7000, timeout_ms: 1500)
-    bench = `{"counters": {"c1": {"fault": "silent"}, "c2": {"fault": "jammed_switch"},`
-      + `"c3": {"fault": "late"}, "c4": {"fault": "bouncing_switch"},`
-      + `"c5": {"bias_ps": -401}, "c6": {"bias_ps": 400}, "c7": {"bias_ps": -400}}}`
-    written = json_text_on(bench, exit_code: 0)
-    document = json.parse(written)
-    expect fields(document.at("counters"), zeroing_fields) == [
-      "c1 failed counter_failed",
-      "c2 failed switch_failed",
-      "c3 failed late",
-      "c4 failed settling",
-      "c5 failed delay_too_large -401 0",
-      "c6 passed 400 0",
-      "c7 passed -400 0",
-    ]
+  plan = PlanFile {
+    clocks: numbered_clocks(20),
+    counters: numbered_counters(7),
+    deadline_ms: 7000,
+    timeout_ms: 1500,
+    zeroing: ZeroingFields { readings: 3, max_spread_ps: 0, max_delay_ps: 400 },
+  }
 
-    attempts = document.at("counters").items().map(entry => entry.at("attempts").items().count())
-    expect attempts == [2, 2, 2, 2, 3, 3, 3]
-    expect fields(document.at("clocks"), status_fields) == List.filled(20, "cross-checked 0")
-    for entry in document.at("loops").items() {
-      expect fields(entry.at("measurements"), ["counter"]) == ["c6", "c7"]
-    }
+  models = [silent, jammed, late, bouncing, biased(-401), biased(400), biased(-400)]
+  bench = BenchFile(counters: List.filled_by(7, i => (plan.counters[i], models[i])))
+  document = json_report_on(plan, bench, exit_code: 0)
+  expect fields(document.at("counters"), counter_fields) == [
+    "c1 failed counter_failed",
+    "c2 failed switch_failed",
+    "c3 failed late",
+    "c4 failed settling",
+    "c5 failed delay_too_large -401 0",
+    "c6 passed 400 0",
+    "c7 passed -400 0",
+  ]
 
-    last_gate = document.at("loops").item(19).at("measurements").item(0).at("interval")
-    expect 2 * 1_500_000 < last_gate.at("end_us").int() < 3 * 1_500_000
-  })
+  attempts = document.at("counters").items().map(entry => entry.at("attempts").items().count())
+  expect attempts == [2, 2, 2, 2, 3, 3, 3]
+  expect fields(document.at("clocks"), clock_fields)
+    == plan.clocks.map(clock => "{clock} cross-checked 0")
+  for entry in document.at("loops").items() {
+    expect fields(entry.at("measurements"), ["counter"]) == ["c6", "c7"]
+  }
+
+  last_gate = document.at("loops").item(19).at("measurements").item(0).at("interval")
+  expect 2 * 1_500_000 < last_gate.at("end_us").int() < 3 * 1_500_000
 }
 
 test "zeros are rounded to the even picosecond, and then held to their limits" with scenarios {
-  with_tool(() => {
-    write_zeroed_plan(["A"], 4, readings: 2, max_spread_ps: 5, max_delay_ps: 12, tolerance_ps: 0)
-    bench = `{"clocks": {"A": {"offset_ps": 100}}, "counters": {`
-      + `"c1": {"bias_ps": 10, "step_ps": 5, "step_after": 1},`
-      + `"c2": {"bias_ps": -10, "step_ps": -5, "step_after": 1},`
-      + `"c3": {"bias_ps": 11, "step_ps": 5, "step_after": 1},`
-      + `"c4": {"bias_ps": 20, "step_ps": 6, "step_after": 1}}}`
-    written = json_text_on(bench, exit_code: 0)
-    document = json.parse(written)
-    expect fields(document.at("counters"), zeroing_fields) == [
-      "c1 passed 12 5",
-      "c2 passed -12 5",
-      "c3 failed delay_too_large 14 5",
-      "c4 failed unsteady 23 6",
-    ]
+  zeroing = ZeroingFields { readings: 2, max_spread_ps: 5, max_delay_ps: 12 }
+  plan = PlanFile { clocks: ["A"], counters: numbered_counters(4), tolerance_ps: 0, zeroing }
+  bench = BenchFile(
+    [("A", offset(100))],
+    [
+      ("c1", CounterFields { bias_ps: 10, step_ps: 5, step_after: 1 }),
+      ("c2", CounterFields { bias_ps: -10, step_ps: -5, step_after: 1 }),
+      ("c3", CounterFields { bias_ps: 11, step_ps: 5, step_after: 1 }),
+      ("c4", CounterFields { bias_ps: 20, step_ps: 6, step_after: 1 }),
+    ],
+  )
+  document = json_report_on(plan, bench, exit_code: 0)
+  expect fields(document.at("counters"), counter_fields) == [
+    "c1 passed 12 5",
+    "c2 passed -12 5",
+    "c3 failed delay_too_large 14 5",
+    "c4 failed unsteady 23 6",
+  ]
 
-    expect fields(document.at("counters").item(0).at("attempts"), ["difference_ps"]) == ["10", "15"]
-    first = document.at("loops").item(0)
-    expect first.at("round").int() == 1
-    expect fields(first.at("measurements"), ["counter", "raw_ps", "difference_ps"])
-      == ["c1 115 103", "c2 -115 -103"]
-    expect fields(document.at("clocks"), status_fields) == ["cross-checked 103"]
-  })
-}
-
-test "a dead reference is named, even if one counter failed for another reason" with scenarios {
-  with_tool(() => {
-    write_zeroed_plan(["A", "B"], 3, readings: 4)
-    bench = `{"clocks": {"R": {"is_dead": true}}, "counters": {"c1": {"fault": "jammed_switch"}}}`
-    written = json_text_on(bench, exit_code: 1)
-    document = json.parse(written)
-    expect fields(document.at("counters"), zeroing_fields)
-      == ["c1 failed switch_failed", "c2 failed no_signal", "c3 failed no_signal"]
-    expect document.at("loops").json() == "[]" and document.at("ending").text() == "finished"
-    expect fields(document.at("clocks"), status_fields)
-      == List.filled(2, "unavailable no_reference_signal")
-  })
-}
-
-test "the deadline can come during zeroing" with scenarios {
-  with_tool(() => {
-    write_zeroed_plan(["A", "B"], 3, readings: 1000, deadline_ms: 800)
-    written = json_text_on(`{"counters": {"c1": {"fault": "jammed_switch"}}}`, exit_code: 1)
-    document = json.parse(written)
-    expect fields(document.at("counters"), zeroing_fields)
-      == ["c1 failed switch_failed", "c2 unfinished", "c3 unfinished"]
-    expect document.at("loops").json() == "[]" and document.at("ending").text() == "deadline"
-    expect fields(document.at("clocks"), status_fields) == List.filled(2, "unavailable not_reached")
-  })
+  expect fields(document.at("counters").item(0).at("attempts"), ["difference_ps"]) == ["10", "15"]
+  first = document.at("loops").item(0)
+  expect first.at("round").int() == 1
+  expect fields(first.at("measurements"), ["counter", "raw_ps", "difference_ps"])
+    == ["c1 115 103", "c2 -115 -103"]
+  expect fields(document.at("clocks"), clock_fields) == ["A cross-checked 103"]
 }
 
 test "a corrected reading may be too large for any counter to give" with scenarios {
-  with_tool(() => {
-    write_zeroed_plan(["A"], 2, readings: 1, max_spread_ps: 0, max_delay_ps: 100, tolerance_ps: 0)
-    bench = `{"clocks": {"R": {"offset_ps": -50}, "A": {"offset_ps": 9223372036854775807}},`
-      + `"counters": {"c1": {"bias_ps": -100}, "c2": {"bias_ps": 100}}}`
-    written = json_text_on(bench, exit_code: 0)
-    document = json.parse(written)
-    expect fields(document.at("counters"), zeroing_fields)
-      == ["c1 passed -100 0", "c2 passed 100 0"]
-    expect fields(document.at("clocks"), status_fields) == ["cross-checked 9223372036854775857"]
-    expect fields(document.at("loops").item(0).at("measurements"), ["counter", "raw_ps"])[0]
-      == "c1 9223372036854775757"
-  })
+  zeroing = ZeroingFields { readings: 1, max_spread_ps: 0, max_delay_ps: 100 }
+  plan = PlanFile { clocks: ["A"], counters: ["c1", "c2"], tolerance_ps: 0, zeroing }
+  bench = BenchFile(clocks: [("R", offset(-50)), ("A", offset(Int.max_value()))], counters: [
+    ("c1", biased(-100)),
+    ("c2", biased(100)),
+  ])
+  document = json_report_on(plan, bench, exit_code: 0)
+  expect fields(document.at("counters"), counter_fields) == ["c1 passed -100 0", "c2 passed 100 0"]
+  expect fields(document.at("clocks"), clock_fields) == ["A cross-checked 9223372036854775857"]
+  expect fields(document.at("loops").item(0).at("measurements"), ["counter", "raw_ps"])[0]
+    == "c1 9223372036854775757"
+}
+
+test "if every counter fails its zeroing, the campaign is finished and says why" with scenarios {
+  zeroing = ZeroingFields { readings: 1, max_delay_ps: 0 }
+  plan = PlanFile { clocks: ["A", "B"], counters: ["c1"], zeroing }
+  (bench, reason) = each(
+    (BenchFile(counters: [("c1", biased(1))]), "no counter passed its zeroing"),
+    (BenchFile(clocks: [("R", dead)]), "the reference gave no signal"),
+  )
+  output = text_report_on(plan, bench, exit_code: 1)
+  expect rows(output, :clocks) == ["A unavailable {reason}", "B unavailable {reason}"]
+  expect output.contains("Finished after")
+}
+
+test "a dead reference is named, even if one counter failed for another reason" with scenarios {
+  zeroing = ZeroingFields { readings: 4 }
+  plan = PlanFile { clocks: ["A", "B"], counters: numbered_counters(3), zeroing }
+  document = json_report_on(plan, BenchFile([("R", dead)], [("c1", jammed)]), exit_code: 1)
+  expect fields(document.at("counters"), counter_fields)
+    == ["c1 failed switch_failed", "c2 failed no_signal", "c3 failed no_signal"]
+  expect document.at("loops").json() == "[]" and document.at("ending").text() == "finished"
+  expect fields(document.at("clocks"), clock_fields)
+    == ["A unavailable no_reference_signal", "B unavailable no_reference_signal"]
+}
+
+test "the deadline can come during zeroing" with scenarios {
+  zeroing = ZeroingFields { readings: 1000 }
+  plan = PlanFile { clocks: ["A", "B"], counters: numbered_counters(3), deadline_ms: 800, zeroing }
+  document = json_report_on(plan, BenchFile(counters: [("c1", jammed)]), exit_code: 1)
+  expect fields(document.at("counters"), counter_fields)
+    == ["c1 failed switch_failed", "c2 unfinished", "c3 unfinished"]
+  expect document.at("loops").json() == "[]" and document.at("ending").text() == "deadline"
+  expect fields(document.at("clocks"), clock_fields)
+    == ["A unavailable not_reached", "B unavailable not_reached"]
 }
