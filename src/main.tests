@@ -203,6 +203,12 @@ test "bad input is refused before anything is measured" with scenarios {
     == refusal(`plan: "counters": has a name twice`)
 }
 
+test "a bench that gives a bias to a counter that the plan doesn't have is refused" with scenarios {
+  plan = PlanFile { clocks: ["A"], counters: ["c1", "c2"] }
+  expect run_on(plan, BenchFile(counters: [("c9", biased(400))]))
+    == refusal(`bench: "c9" isn't in the plan`)
+}
+
 test "a plan that asks for no zeroing readings is refused" with scenarios {
   zeroing = ZeroingFields { readings: 0 }
   expect run_on(PlanFile { clocks: ["A"], counters: ["c1", "c2"], zeroing }, BenchFile())
@@ -256,6 +262,32 @@ test "after Ctrl-C during zeroing, it reports the counters and begins no loop" w
   })
 }
 
+test "the deadline cuts off a silent counter, and the other's reading is kept" with scenarios {
+  plan = PlanFile { clocks: ["A", "B"], counters: ["c1", "c2"], deadline_ms: 800, timeout_ms: 5000 }
+  bench = BenchFile([("A", offset(700)), ("B", offset(-300))], [("c2", silent)])
+  document = json_report_on(plan, bench, exit_code: 1)
+  expect document.at("ending").text() == "deadline"
+  expect fields(document.at("loops").item(0).at("measurements"), ["counter", "problem"])
+    == ["c1", "c2 interrupted"]
+  expect fields(document.at("clocks"), clock_fields)
+    == ["A unchecked 700", "B unavailable not_reached"]
+  expect routes(document)[0] == "700 in round 1 by c1"
+}
+
+test "if no gate can close before the deadline, nothing is measured" with scenarios {
+  plan = PlanFile {
+    clocks: ["A"],
+    counters: ["c1", "c2"],
+    settle_ms: 200,
+    gate_ms: 300,
+    deadline_ms: 500,
+  }
+
+  document = json_report_on(plan, BenchFile(), exit_code: 1)
+  expect document.at("loops").json() == "[]" and document.at("ending").text() == "deadline"
+  expect fields(document.at("clocks"), clock_fields) == ["A unavailable not_reached"]
+}
+
 // ---- Repeats, and which counters get work
 
 test "a biased counter shows in the evidence, but not in the offsets" with scenarios {
@@ -285,6 +317,15 @@ test "neither report judges a loop that has a late reading" with scenarios {
     .item(0)
     .json()
     .starts_with(`{"round":1,"verdict":"different_intervals","measurements":`)
+}
+
+test "a reading that a bouncing switch spoiled is discarded, and isn't a bad loop" with scenarios {
+  plan = PlanFile { clocks: ["A"], counters: numbered_counters(3) }
+  document = json_report_on(plan, BenchFile([("A", offset(700))], [("c1", bouncing)]), exit_code: 0)
+  expect fields(document.at("loops").item(0).at("measurements"), ["counter", "problem"])
+    == ["c1 settling", "c2"]
+  expect fields(document.at("clocks"), clock_fields) == ["A cross-checked 700"]
+  expect routes(document) == ["700 in round 2 by c3, 700 in round 2 by c2"]
 }
 
 test "two clocks on three counters, of which one is biased, need a second repeat" with scenarios {
@@ -377,6 +418,24 @@ test "the last round before the deadline goes to untried clocks, and not to a re
 
 // ---- Cross-checked offsets
 
+test "a drifting clock is cross-checked at its offset in the middle of the gate" with scenarios {
+  plan = PlanFile { clocks: ["A"], counters: ["c1", "c2"], tolerance_ps: 0 }
+  drifting = ClockFields { offset_ps: 500, drift_ps_per_s: 1_000_000 }
+  document = json_report_on(plan, BenchFile(clocks: [("A", drifting)]), exit_code: 0)
+  interval = document.at("clocks").item(0).at("routes").item(0).at("interval")
+  offset_ps = 500 + (interval.at("start_us").int() + interval.at("end_us").int()) / 2
+  expect fields(document.at("clocks"), clock_fields) == ["A cross-checked {offset_ps}"]
+  expect routes(document) == ["{offset_ps} in round 1 by c1, {offset_ps} in round 1 by c2"]
+}
+
+test "two counters that are equally late cross-check a clock" with scenarios {
+  plan = PlanFile { clocks: ["A"], counters: ["c1", "c2"], gate_ms: 100 }
+  bench = BenchFile([("A", offset(700))], [("c1", late), ("c2", late)])
+  document = json_report_on(plan, bench, exit_code: 0)
+  expect fields(document.at("clocks"), clock_fields) == ["A cross-checked 700"]
+  expect routes(document) == ["700 in round 1 by c1, 700 in round 1 by c2"]
+}
+
 test "a cross-checked clock says how many bad loops came before its good one" with scenarios {
   plan = PlanFile { clocks: ["A"], counters: ["c1", "c2"], max_repeats: 5 }
   (bad_loops, remark) = each((0, ""), (1, ", after 1 bad loop"), (2, ", after 2 bad loops"))
@@ -425,6 +484,15 @@ test "both reports count a clock's bad loops, if it has any and is cross-checked
 }
 
 // ---- Unchecked offsets, and counters in doubt
+
+test "a lab's only counter measures each clock once, and leaves it unchecked" with scenarios {
+  plan = PlanFile { clocks: ["A", "B"], counters: ["c1"] }
+  bench = BenchFile(clocks: [("A", offset(700)), ("B", offset(-300))])
+  document = json_report_on(plan, bench, exit_code: 1)
+  expect fields(document.at("clocks"), clock_fields) == ["A unchecked 700", "B unchecked -300"]
+  expect routes(document) == ["700 in round 1 by c1", "-300 in round 2 by c1"]
+  expect document.at("loops").items().count() == 2 and document.at("ending").text() == "finished"
+}
 
 test "no offset comes from a counter that spoiled every judged loop it was in" with scenarios {
   plan = PlanFile {
@@ -610,6 +678,14 @@ test "a counter that was in a bad loop and in no good one gives no last resort" 
   expect not output.contains("good loop")
   expect rows(output, :clocks)
     == plan.clocks.map(clock => "{clock} unavailable the routes disagree")
+}
+
+test "a clock gets no last resort if both counters are in doubt after its repeats" with scenarios {
+  plan = PlanFile { clocks: ["A"], counters: ["c1", "c2"], last_resort: true }
+  bench = BenchFile([("A", offset(700))], [("c2", biased(400))])
+  document = json_report_on(plan, bench, exit_code: 1)
+  expect fields(document.at("loops"), ["verdict", "sum_ps"]) == List.filled(6, "bad 400")
+  expect fields(document.at("clocks"), clock_fields) == ["A unavailable routes_disagree"]
 }
 
 // ---- Zeroing
