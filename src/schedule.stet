@@ -1,11 +1,21 @@
 // Decides which loops are measured in each round, and on which counters. No round that leaves a
 // clock untried has a repeat, so a dead clock can't use up the others' time.
+//
+// `next_round` fills a round. `next_first_try` chooses the counters for untried clocks, and
+// `next_repeat` those for a loop that failed. `record` then decides what's repeated.
 import ./loops { Trial, judge }
 import ./measurement { Leg, Pair }
 import ./plan { Plan }
 import ./suspects { Standing, Suspects }
 
 part specs/schedule, proofs/schedule
+
+// A pair of counters measures one clock alone, and a triangle of them measures two clocks.
+const pair_size = 2
+const triangle_size = 3
+
+// This many repeats get a clock past any one faulty counter, as rule 5 promises.
+const sure_repeats = 3
 
 // The counters that measure one loop, in the order of its legs.
 type Team = List<Text>
@@ -15,6 +25,9 @@ pub type Job { clocks: List<Text>, failed_teams: List<Team> = [] }
   claim @clocks.size == 1 or (@clocks.size == 2 and @failed_teams.size <= 1)
 
 fn Job.is_repeat(self) -> Bool { not @failed_teams.is_empty() }
+
+// Which of the job's repeats its next loop is, or 0 for its first try.
+fn Job.repeat_number(self) -> Size { @failed_teams.size }
 
 // A team has a counter for each leg, except that a lab's only counter just measures the first.
 pub type Assignment { job: Job, team: Team }
@@ -31,8 +44,7 @@ pub type Schedule {
   claim every job in @repeats { job.is_repeat() }
   claim every job in @repeats { job.is_borne_out(@recorded, @plan) }
   claim every job in @repeats { are_varied(job.failed_teams, @plan.counters) }
-  // A triangle is only repeated whole if there are three other counters.
-  claim every job in @repeats { job.clocks.size == 1 or @plan.counters.size >= 6 }
+  claim every job in @repeats { job.clocks.size == 1 or has_room_for_two_triangles(@plan) }
 
 pub fn Assignment.legs(self, reference: Str) -> List<Leg> {
   claim @is_met_by(result)
@@ -76,10 +88,13 @@ pub fn Schedule.next_round(edit self) -> List<Assignment> {
     if (old self).is_queued(clock) { not result.is_empty() and @holds(clock, result) }
   }
 
-  recent = @suspects.recent()
-  (lately, ever) = (recent.rank(@plan.counters), @suspects.rank(@plan.counters))
+  // First tries overlook old suspicions, while repeats go by them all.
+  first_try_suspects = @suspects.for_first_tries()
+  first_try_standings = first_try_suspects.standings(@plan.counters)
+  repeat_standings = @suspects.standings(@plan.counters)
+
   var round = List<Assignment>(), busy = Set<Text>()
-  while (@next_first_try(recent, lately, busy) else @next_repeat(ever, busy)) is some(assignment) {
+  loop {
     decreases @waiting()
     invariant share_no_counter(round)
     invariant every earlier in round {
@@ -94,10 +109,16 @@ pub fn Schedule.next_round(edit self) -> List<Assignment> {
       if (old self).is_queued(clock) { @holds(clock, round) }
     }
 
+    assignment = @next_first_try(first_try_suspects, first_try_standings, busy)
+      else @next_repeat(repeat_standings, busy)
+      else break
     busy.extend(assignment.team)
     round.push(assignment)
   }
 
+  // Repeats are handed out even while clocks wait, and only then taken back. A first try passes
+  // over counters that are expected to fail, unless a repeat would have had them, and handing out
+  // the repeats is what shows which those are. The rest of such counters stand idle.
   @put_untried_first(edit round)
   round
 }
@@ -143,7 +164,7 @@ fn Schedule.put_untried_first(edit self, edit round: List<Assignment>) {
 // A triangle checks two clocks on three counters, so it's preferred to a loop of two counters.
 fn Schedule.next_first_try(
   edit self,
-  recent: Suspects,
+  suspects: Suspects,
   standings: [Standing],
   busy: Set<Text>,
 ) -> Assignment? {
@@ -161,11 +182,11 @@ fn Schedule.next_first_try(
   claim @waiting() <= (old self).waiting() - if result is none { 0 } else { 1 }
 
   if @untried.is_empty() { return none }
-  var team = sound_team(recent, standings, busy, min(@untried.size + 1, 3))
-  if team.size < 2 {
+  var team = sound_team(suspects, standings, busy, min(@untried.size + 1, triangle_size))
+  if team.size < pair_size {
     // A team that's expected to fail is only chosen if the round would otherwise be empty.
     if not busy.is_empty() { return none }
-    team = standings.first_items(2).map(standing => standing.counter)
+    team = standings.first_items(pair_size).map(standing => standing.counter)
   }
 
   @first_try_on(team)
@@ -175,10 +196,10 @@ fn Schedule.next_first_try(
 // counters.
 fn Schedule.first_try_on(edit self, team: [Text]) -> Assignment {
   proved require not @untried.is_empty()
-  proved require 1 <= team.size <= 3 and team.all_distinct(counter => counter)
+  proved require 1 <= team.size <= triangle_size and team.all_distinct(counter => counter)
 
   var clocks: List<Text> = [@untried.pop_front() else never]
-  if team.size == 3 and @untried.pop_front() is some(second) { clocks.push(second) }
+  if team.size == triangle_size and @untried.pop_front() is some(second) { clocks.push(second) }
   Assignment { team: team.first_items(clocks.size + 1), job: Job { clocks } }
 }
 
@@ -221,78 +242,90 @@ fn Schedule.next_repeat(edit self, standings: [Standing], busy: Set<Text>) -> As
   claim @waiting() <= (old self).waiting() - if result is none { 0 } else { 1 }
 
   job = try @repeats.first()
-  ranked = job.rank(standings, busy)
+  ranked = job.best_counters(standings, busy)
   team = job.choose_team(ranked)
   proof next_team_keeps_variety(job.failed_teams, team, ranked, @plan.counters)
   if team.any(counter => busy.has(counter)) { return none }
   Assignment { job: try @repeats.pop_front(), team }
 }
 
+// What there is against giving a counter to a repeat. Each field outweighs all those below it.
+data Drawbacks {
+  keeps_failing_this_job: Bool,
+  is_known_faulty: Bool,
+  failures_in_this_job: Int,
+  is_suspected: Bool,
+  is_busy: Bool,
+}
+
+Drawbacks is Ordered
+
 // Returns the counters that the job may take, with those that suit it best first.
-fn Job.rank(self, standings: [Standing], busy: Set<Text>) -> List<Text> {
+fn Job.best_counters(self, standings: [Standing], busy: Set<Text>) -> List<Text> {
   proved require standings.all_distinct(each => each.counter)
   claim result.all_distinct(counter => counter)
   claim if @shuns_faulty(standings) {
-    result.size >= 2 and are_not_faulty(result, standings)
+    result.size >= pair_size and are_not_faulty(result, standings)
   } else {
     is_permutation(result, standings.map(standing => standing.counter))
   }
 
-  claim if @failed_teams.size >= 3 { has_spared_first(result, @failed_teams) }
+  claim if @repeat_number() >= sure_repeats { has_spared_first(result, @failed_teams) }
 
-  var ranked = standings.sorted_by(each => {
-    (
-      @keeps_failing_on(each.counter),
-      each.is_faulty,
-      @failures_on(each.counter),
-      each.suspicion_count > 0,
-      busy.has(each.counter),
-    )
+  var ranked = standings.sorted_by(each => Drawbacks {
+    keeps_failing_this_job: @keeps_failing_on(each.counter),
+    is_known_faulty: each.is_faulty,
+    failures_in_this_job: @failures_on(each.counter),
+    is_suspected: each.suspicion_count > 0,
+    is_busy: busy.has(each.counter),
   })
 
   if @shuns_faulty(standings) { ranked.retain(each => not each.is_faulty) }
   ranked.map(standing => standing.counter)
 }
 
-// Whether the job leaves out the counters that are known to be faulty. Its first three repeats may
-// take any, since rule 5 has to hold even if the wrong counters are blamed.
+// Whether the job leaves out the counters that are known to be faulty. Its sure repeats may take
+// any, since rule 5 has to hold even if the wrong counters are blamed.
 fn Job.shuns_faulty(self, standings: [Standing]) -> Bool {
-  @failed_teams.size >= 4 and standings.count(each => not each.is_faulty) >= 2
+  @repeat_number() > sure_repeats and standings.count(each => not each.is_faulty) >= pair_size
 }
 
-// Whether, after three or more failed loops, the counter was in each that the clock had alone. That
-// outweighs its standing, since a fault that comes and goes can clear itself in a good loop and
-// leave sound counters blamed.
+// Whether the counter was in each loop that the clock has had alone. This only counts from the last
+// sure repeat on. It then outweighs the counter's standing, since a fault that comes and goes can
+// clear itself in a good loop and leave sound counters blamed.
 fn Job.keeps_failing_on(self, counter: Str) -> Bool {
-  @failed_teams.size >= 3 and @failed_teams.all(team => team.size != 2 or team.has(counter))
+  @repeat_number() >= sure_repeats
+    and @failed_teams.all(team => team.size != pair_size or team.has(counter))
 }
 
 fn Job.failures_on(self, counter: Str) -> Int { @failed_teams.count(team => team.has(counter)) }
 
+fn Job.has_failed_on_pair(self, first: Str, second: Str) -> Bool {
+  @failed_teams.any(team => team.size == pair_size and team.has(first) and team.has(second))
+}
+
 // Takes the best counters, but no two that have failed as a team until every two in `ranked` have.
 fn Job.choose_team(self, ranked: [Text]) -> Team {
   proved require ranked.all_distinct(counter => counter)
-  require @clocks.size == 1 or ranked.size >= 3
+  require @clocks.size == 1 or ranked.size >= triangle_size
   claim result.size == min(@clocks.size + 1, ranked.size)
   claim result.all_distinct(counter => counter) and every counter in result { ranked.has(counter) }
-  claim if @clocks.size == 1 and ranked.size >= 3 {
+  claim if @clocks.size == 1 and ranked.size > pair_size {
     is_best_new_pair(result, ranked, @failed_teams)
   }
 
-  if @clocks.size == 2 { return ranked[..3] }
+  if @clocks.size == 2 { return ranked[..triangle_size] }
   for at, second in ranked {
     invariant every j in 0..at {
       every i in 0..j { not is_new_pair(ranked[i], ranked[j], @failed_teams) }
     }
 
     for first in ranked[..at] {
-      if not @failed_teams.any(team => team.size == 2 and team.has(first) and team.has(second)) {
-        return [first, second]
-      }
+      if not @has_failed_on_pair(first, second) { return [first, second] }
     }
   }
 
-  ranked.first_items(2)
+  ranked.first_items(pair_size)
 }
 
 pub fn Schedule.record_round(edit self, round: [Assignment], trials: [Trial]) {
@@ -332,12 +365,13 @@ fn Schedule.record(edit self, assignment: Assignment, trial: Trial) {
 
   Assignment { job, team } = assignment
   is_best_possible = if team.size == 1 { trial.readings().size == 1 } else { verdict is :good(_) }
-  if is_best_possible or job.failed_teams.size >= @plan.max_repeats { return }
+  if is_best_possible or job.repeat_number() >= @plan.max_repeats { return }
 
   // A bad loop is repeated whole if there are enough other counters. Otherwise, or if that fails
   // too, each clock goes on alone, which narrows down the fault.
   failed_teams = job.failed_teams + [team]
-  if verdict is :bad(_) and job.failed_teams.is_empty() and @plan.counters.size >= 2 * team.size {
+  has_spare_team = @plan.counters.size - team.size >= team.size
+  if verdict is :bad(_) and not job.is_repeat() and has_spare_team {
     @repeats.push_back(Job { clocks: job.clocks, failed_teams })
   } else {
     for clock in job.clocks { @repeats.push_back(Job { clocks: [clock], failed_teams }) }

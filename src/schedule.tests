@@ -218,7 +218,7 @@ test "however old the suspicions are, no repeat passes over a counter that suits
   // Every loop is recorded in `timeless` as if it were in round 1, so no suspicion there can age.
   var schedule = Schedule(plan), timeless = Suspects()
   for round in 1..=6 * clock_count {
-    standings = timeless.rank(plan.counters)
+    standings = timeless.standings(plan.counters)
     for assignment in schedule.next_round() {
       (team, failed) = (assignment.team, assignment.job.failed_teams)
       shuns_faulty = failed.size >= 4 and standings.count(each => not each.is_faulty) >= 2

@@ -53,8 +53,8 @@ fn Suspects.clear(edit self, counter: Str) {
   }
 }
 
-// Just the suspicions that first tries go by.
-pub fn Suspects.recent(self) -> Suspects {
+// Leaves out the suspicions that have lapsed.
+pub fn Suspects.for_first_tries(self) -> Suspects {
   var by_counter = Map<Text, List<Suspicion>>()
   for counter, suspicions in @by_counter {
     by_counter[counter] = suspicions.filter(each => @latest_round - each.round < recent_rounds)
@@ -83,7 +83,7 @@ pub fn Suspects.has_culprit(self, team: [Text]) -> Bool {
 pub data Standing { counter: Text, is_faulty: Bool, suspicion_count: Int }
 
 // Puts the least suspected counters first.
-pub fn Suspects.rank(self, counters: [Text]) -> List<Standing> {
+pub fn Suspects.standings(self, counters: [Text]) -> List<Standing> {
   claim is_permutation(result.map(standing => standing.counter), counters)
   claim every standing in result { standing.is_faulty == @has_culprit([standing.counter]) }
   claim result.count(standing => not standing.is_faulty)

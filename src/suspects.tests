@@ -20,9 +20,9 @@ test "a suspicion is recent for ten rounds, and stands until a good loop clears 
   var suspects = Suspects()
   suspects.record(loop_on(["c1", "c2"]), :bad(99))
   suspects.record(loop_on(["c1", "c3"], 10), :good(0))
-  expect suspects.recent().has_culprit(["c2"])
+  expect suspects.for_first_tries().has_culprit(["c2"])
   suspects.record(loop_on(["c1", "c3"], 11), :good(0))
-  expect not suspects.recent().has_culprit(["c2"]) and suspects.has_culprit(["c2"])
+  expect not suspects.for_first_tries().has_culprit(["c2"]) and suspects.has_culprit(["c2"])
   suspects.record(loop_on(["c1", "c2"], 99), :good(0))
   expect not suspects.has_culprit(["c2"])
 }

@@ -1,5 +1,13 @@
-// The terms that the schedule's claims are written in. None of this runs.
+// The terms that the schedule's claims are written in. None of this runs, and it doesn't use the
+// code's constants, so that a slip in one of those fails a proof.
 part of schedule
+
+// What README.md promises. One faulty counter can't cost a clock that may have this many repeats,
+// and after them a clock avoids counters that are known to be faulty.
+const promised_repeats = 3
+
+// A triangle is only repeated whole if there are three counters besides its own three.
+spec fn has_room_for_two_triangles(plan: Plan) -> Bool { plan.counters.size >= 3 + 3 }
 
 pub spec fn share_no_counter(round: [Assignment]) -> Bool {
   every j in 0..round.size {
@@ -16,7 +24,7 @@ pub spec fn Schedule.can_record(self, assignment: Assignment) -> Bool {
     and are_varied(assignment.job.failed_teams, @plan.counters)
     and (assignment.job.clocks.size == 1
       or not assignment.job.is_repeat()
-      or @plan.counters.size >= 6)
+      or has_room_for_two_triangles(@plan))
     and assignment.job.is_borne_out(@recorded, @plan)
     and (assignment.team.size > 1 or @plan.counters.size == 1)
     and every counter in assignment.team { @plan.counters.has(counter) }
@@ -36,7 +44,7 @@ pub spec fn got_past(clock: Str, counter: Str, trials: [Trial], plan: Plan) -> B
 // Rule 5: with enough counters and repeats, no one counter can cost a working clock its check. Two
 // are enough to get past a third that zeroing has left out.
 pub spec fn was_tried_enough(clock: Str, trials: [Trial], plan: Plan) -> Bool {
-  plan.counters.size < 2 or plan.max_repeats < 3 or every counter: Text {
+  plan.counters.size < 2 or plan.max_repeats < promised_repeats or every counter: Text {
     if plan.counters.size >= 3 or not plan.counters.has(counter) {
       got_past(clock, counter, trials, plan)
     }
@@ -60,7 +68,7 @@ pub spec fn Schedule.accounts_for(self, clock: Text) -> Bool {
 // From its fourth repeat on, a clock takes no counter that's known to be faulty while two others
 // aren't.
 pub spec fn Schedule.avoids_known_faults(self, assignment: Assignment) -> Bool {
-  assignment.job.failed_teams.size < 4
+  assignment.job.failed_teams.size <= promised_repeats
     or @plan.counters.count(counter => not @suspects.has_culprit([counter])) < 2
     or every counter in assignment.team { not @suspects.has_culprit([counter]) }
 }
