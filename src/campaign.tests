@@ -2,10 +2,10 @@ import sim
 import ./bench {
   Bench, ClockModel, Contacts, CounterModel, Fault, Relays, StandIns, Tallies, Tally,
 }
+import ./findings
 import ./helpers { plan_for, repeats_needed }
 import ./measurement { Pair, Sample }
 import ./offsets { Offset, assess, counters_in_doubt }
-import ./report
 
 // Clock Kn starts n ns ahead of the reference, and gains n ps each millisecond. So readings of
 // different intervals, or of the wrong pair, are far outside the tolerance.
@@ -489,8 +489,8 @@ test "last_resort changes nothing that's measured, and no clock whose routes don
   (before, after) = (run_on(plain, bench), run_on(asking, bench))
   expect Campaign { ..after, started_at: before.started_at } == before
 
-  usual = report.findings(plain, before.trials)
-  for i, finding in report.findings(asking, after.trials) {
+  usual = findings.of_clocks(plain, before.trials)
+  for i, finding in findings.of_clocks(asking, after.trials) {
     if finding.offset is :last_resort(route) {
       expect usual[i].offset is :unavailable(:routes_disagree)
       counter = route.readings[0].leg.counter

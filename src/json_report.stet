@@ -2,11 +2,11 @@
 // quotes, so a reader that parses numbers as floats can't round them.
 import json { Json }
 import ./campaign { Campaign, Ending }
+import ./findings { CounterFinding, Finding, clock_status, counter_status }
 import ./loops { Trial, judge }
 import ./measurement { Interval, Measurement, Problem }
 import ./offsets { Reason, Route }
 import ./plan { Plan }
-import ./report { CounterFinding, Finding }
 import ./zeroing { Calibration, Failure }
 
 data Document is Json {
@@ -61,14 +61,14 @@ data MeasurementEntry {
 
 data IntervalEntry { start_us: Int, end_us: Int }
 
-pub fn text(plan: Plan, campaign: Campaign, findings: [Finding]) -> Text {
+pub fn text(plan: Plan, campaign: Campaign, found: [Finding]) -> Text {
   document = Document {
     reference: plan.reference,
     tolerance_ps: plan.tolerance_ps,
     started_at: campaign.started_at,
     ending: campaign.ending,
-    clocks: findings.map(clock_entry),
-    counters: plan.zeroing.map(_ => report.counter_findings(plan, campaign).map(counter_entry)),
+    clocks: found.map(clock_entry),
+    counters: plan.zeroing.map(_ => findings.of_counters(plan, campaign).map(counter_entry)),
     loops: campaign.trials.map(trial => loop_entry(plan, trial)),
   }
 
@@ -90,7 +90,7 @@ fn clock_entry(finding: Finding) -> ClockEntry {
     result.bad_loops is none
   }
 
-  entry = ClockEntry { clock: finding.clock, status: report.status(finding.offset) }
+  entry = ClockEntry { clock: finding.clock, status: clock_status(finding.offset) }
   match finding.offset {
     :cross_checked(route, second) => ClockEntry {
       ..entry,
@@ -126,7 +126,7 @@ fn counter_entry(finding: CounterFinding) -> CounterEntry {
   Calibration { counter, attempts, status } = finding.calibration
   CounterEntry {
     counter,
-    status: report.counter_status(status),
+    status: counter_status(status),
     reason: if status is :failed(failure) { reason_name(failure) } else { none },
     zero_ps: status.zero().map(zero => i128(zero.zero_ps)),
     spread_ps: status.zero()?.spread_ps,

@@ -1,9 +1,10 @@
+import ./findings
 import ./helpers { mixed_campaign, plan_for, zeroed_campaign }
 
 // The items of one of the report's lists, with "…" for the interval that every reading covers.
 fn items(list: Str, is_zeroed: Bool = false) -> List<Text> {
   (plan, campaign) = if is_zeroed { zeroed_campaign() } else { (plan_for(4, 2), mixed_campaign()) }
-  written = text(plan, campaign, report.findings(plan, campaign.trials, campaign.calibrations))
+  written = text(plan, campaign, findings.of_clocks(plan, campaign.trials, campaign.calibrations))
   document = json.parse(written)
   document.at(list)
     .items()

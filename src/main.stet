@@ -14,10 +14,11 @@ import system
 import tasks
 import ./bench { Bench, Contacts, Relays, StandIns, Tallies, Tally }
 import ./campaign { Campaign }
+import ./findings
 import ./instruments { Counters, Switches, Timebase }
 import ./json_report
 import ./plan { Plan }
-import ./report
+import ./text_report
 
 // Signals are caught from before the campaign begins until its report has been written.
 claim before io.write_stdout(_) inside sockets.until_signal { campaign.run returned _ }
@@ -68,18 +69,18 @@ fn report_error(exit_code: u8, message: Str) -> u8 {
 // Returns the exit code.
 fn measure_and_report(plan: Plan, bench: Bench, is_json: Bool) -> u8 {
   measured = run_on_stand_ins(plan, bench)
-  findings = report.findings(plan, measured.trials, measured.calibrations)
+  found = findings.of_clocks(plan, measured.trials, measured.calibrations)
   output = if is_json {
-    json_report.text(plan, measured, findings)
+    json_report.text(plan, measured, found)
   } else {
-    report.text(plan, measured, findings)
+    text_report.text(plan, measured, found)
   }
 
   tasks.uncanceled(forever, () => io.write_stdout(output)) catch e {
     return report_error(report_lost, "the report was lost: {e}")
   }
 
-  if findings.all(finding => finding.offset is :cross_checked(_, _)) { 0 } else { 1 }
+  if found.all(finding => finding.offset is :cross_checked(_, _)) { 0 } else { 1 }
 }
 
 fn main() -> u8 {
@@ -87,9 +88,9 @@ fn main() -> u8 {
   claim after campaign.run(_, _) returned _ { io.write_stdout called }
   claim before io.write_stdout(output) {
     any campaign.run(plan, _) returned measured {
-      findings = report.findings(plan, measured.trials, measured.calibrations)
-      output == report.text(plan, measured, findings).bytes
-        or output == json_report.text(plan, measured, findings).bytes
+      found = findings.of_clocks(plan, measured.trials, measured.calibrations)
+      output == text_report.text(plan, measured, found).bytes
+        or output == json_report.text(plan, measured, found).bytes
     }
   }
 

@@ -1,7 +1,7 @@
 import sim
+import ./findings
 import ./helpers { plan_for, reading, repeats_needed, trial }
 import ./measurement { Measurement, Outcome }
-import ./report
 
 // Plays a schedule to its end, and describes each round. The biased counters only read true in
 // `sound_rounds`.
@@ -145,7 +145,7 @@ test "whatever one counter does from round to round, three repeats check every w
   }
 
   expect schedule.next_round().is_empty()
-  for finding in report.findings(plan, trials) {
+  for finding in findings.of_clocks(plan, trials) {
     expect (finding.offset is :cross_checked(_, _)) == not dead.has(finding.clock)
   }
 }
