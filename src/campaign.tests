@@ -35,8 +35,8 @@ fn run_on(plan: Plan, bench: Bench) -> Campaign {
 
 fn Campaign.offset(self, plan: Plan, clock: Str) -> Offset {
   own = @trials.filter(trial => trial.measurements.any(each => each.leg.pair.to == clock))
-  in_doubt = counters_in_doubt(@trials, plan.reference, plan.tolerance_ps)
-  assess(own, in_doubt, plan.reference, clock, plan.tolerance_ps)
+  in_doubt = counters_in_doubt(@trials, plan)
+  assess(own, in_doubt, plan, clock)
 }
 
 fn Campaign.has_true_offset(self, plan: Plan, clock: Str) -> Bool {
@@ -494,7 +494,7 @@ test "last_resort changes nothing that's measured, and no clock whose routes don
     if finding.offset is :last_resort(route) {
       expect usual[i].offset is :unavailable(:routes_disagree)
       counter = route.readings[0].leg.counter
-      expect not counters_in_doubt(after.trials, "REF", plain.tolerance_ps).has(counter)
+      expect not counters_in_doubt(after.trials, plain).has(counter)
       error_ps = route.offset_ps() - true_offset(finding.clock, route.interval())
       expect error_ps == 0 or error_ps.abs() == bench.counters[counter].step_ps.abs()
     } else {

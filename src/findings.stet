@@ -1,6 +1,6 @@
 // Works out what a campaign found about each clock and counter. Both reports are made from this.
 import ./campaign { Campaign }
-import ./loops { Trial, Verdict, judge }
+import ./loops { Trial, Verdict }
 import ./offsets { Offset, Reason, assess, counters_in_doubt, last_resort }
 import ./plan { Plan }
 import ./zeroing { Calibration, Status }
@@ -24,32 +24,27 @@ pub fn of_clocks(plan: Plan, trials: [Trial], calibrations: [Calibration] = []) 
   // No unchecked offset comes from a counter that was in any clock's bad loop and in no good one.
   claim every finding in result {
     if finding.offset is :unchecked(route) | :last_resort(route) {
-      every reading in route.readings {
-        not offsets.is_in_doubt(reading.leg.counter, trials, plan.reference, plan.tolerance_ps)
-      }
+      every reading in route.readings { not offsets.is_in_doubt(reading.leg.counter, trials, plan) }
     }
   }
 
   // Every status and offset follows from all of that clock's trials and the counters in doubt.
   claim every finding in result {
     own = trials_of(finding.clock, trials)
-    doubted = counters_in_doubt(trials, plan.reference, plan.tolerance_ps)
+    doubted = counters_in_doubt(trials, plan)
     if finding.offset is :last_resort(route) {
       plan.last_resort
-        and assess(own, doubted, plan.reference, finding.clock, plan.tolerance_ps)
-          is :unavailable(:routes_disagree)
+        and assess(own, doubted, plan, finding.clock) is :unavailable(:routes_disagree)
         and offsets.is_direct(route, own, plan.reference, finding.clock)
     } else {
-      offsets.is_justified(
-        finding.offset, own, doubted, plan.reference, finding.clock, plan.tolerance_ps,
-      )
+      offsets.is_justified(finding.offset, own, doubted, plan, finding.clock)
     }
   }
 
   // If the plan asks, a clock whose routes disagree gets its last resort whenever it has one.
   claim every finding in result {
     own = trials_of(finding.clock, trials)
-    doubted = counters_in_doubt(trials, plan.reference, plan.tolerance_ps)
+    doubted = counters_in_doubt(trials, plan)
     found = last_resort(own, doubted, plan.reference, finding.clock)
     match finding.offset {
       :last_resort(route) => found == route
@@ -63,9 +58,8 @@ pub fn of_clocks(plan: Plan, trials: [Trial], calibrations: [Calibration] = []) 
   }
 
   claim every finding in result {
-    finding.bad_loops == trials_of(finding.clock, trials).count(trial => {
-      judge(trial.readings(), plan.reference, plan.tolerance_ps) is :bad(_)
-    })
+    finding.bad_loops
+      == trials_of(finding.clock, trials).count(trial => plan.verdict(trial) is :bad(_))
   }
 
   if trials.is_empty() {
@@ -74,19 +68,17 @@ pub fn of_clocks(plan: Plan, trials: [Trial], calibrations: [Calibration] = []) 
   }
 
   by_clock = group_by_clock(trials, plan.reference)
-  in_doubt = counters_in_doubt(trials, plan.reference, plan.tolerance_ps)
+  in_doubt = counters_in_doubt(trials, plan)
   plan.clocks.map(clock => {
     own = by_clock.get(clock) else []
-    bad_loops = own.count(trial => {
-      judge(trial.readings(), plan.reference, plan.tolerance_ps) is :bad(_)
-    })
+    bad_loops = own.count(trial => plan.verdict(trial) is :bad(_))
 
     Finding { clock, offset: offset_of(clock, own, in_doubt, plan), bad_loops }
   })
 }
 
 fn offset_of(clock: Str, own: [Trial], in_doubt: Set<Text>, plan: Plan) -> Offset {
-  assessed = assess(own, in_doubt, plan.reference, clock, plan.tolerance_ps)
+  assessed = assess(own, in_doubt, plan, clock)
   if plan.last_resort
       and assessed is :unavailable(:routes_disagree)
       and last_resort(own, in_doubt, plan.reference, clock) is some(route) {
@@ -182,7 +174,7 @@ pub data CounterFinding { calibration: read Calibration, good_loops: Int, bad_lo
 pub fn of_counters(plan: Plan, campaign: Campaign) -> List<CounterFinding> {
   var by_counter = Map<Text, List<Verdict>>()
   for trial in campaign.trials {
-    verdict = judge(trial.readings(), plan.reference, plan.tolerance_ps)
+    verdict = plan.verdict(trial)
     for each in trial.measurements { by_counter.get_or_insert(each.leg.counter, []).push(verdict) }
   }
 

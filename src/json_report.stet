@@ -3,7 +3,7 @@
 import json { Json }
 import ./campaign { Campaign, Ending }
 import ./findings { CounterFinding, Finding, clock_status, counter_status }
-import ./loops { Trial, judge }
+import ./loops { Trial }
 import ./measurement { Interval, Measurement, Problem }
 import ./offsets { Reason, Route }
 import ./plan { Plan }
@@ -148,7 +148,7 @@ fn loop_entry(plan: Plan, trial: Trial) -> LoopEntry {
   round = trial.round
   measurements =
     trial.measurements.map(each => measurement_entry(each, shows_raw: plan.zeroing is not none))
-  match judge(trial.readings(), plan.reference, plan.tolerance_ps) {
+  match plan.verdict(trial) {
     :good(sum_ps) => LoopEntry { round, verdict: "good", sum_ps, measurements }
     :bad(sum_ps) => LoopEntry { round, verdict: "bad", sum_ps, measurements }
     :incomplete => LoopEntry { round, verdict: "incomplete", measurements }

@@ -1,6 +1,7 @@
 // Works out a clock's offset from the reference, and how far it can be trusted.
 import ./loops { Tolerance, Trial, are_simultaneous, exact_sum, judge, leads, sum_ps }
 import ./measurement { Interval, Pair, Reading }
+import ./plan { Plan }
 
 // A chain of readings from the reference to a clock (outward), or from the clock back (homeward).
 pub data Route { round: Int, direction: Direction, readings: List<Reading> } where readings.size > 0
@@ -104,61 +105,33 @@ pub spec fn beats(one: Route, other: Route, trials: [Trial]) -> Bool {
   }
 }
 
-pub spec fn was_in_bad_loop(
-  counter: Str,
-  trials: [Trial],
-  reference: Str,
-  tolerance_ps: Tolerance,
-) -> Bool {
+pub spec fn was_in_bad_loop(counter: Str, trials: [Trial], plan: Plan) -> Bool {
   any trial in trials {
-    judge(trial.readings(), reference, tolerance_ps) is :bad(_)
+    plan.verdict(trial) is :bad(_)
       and any reading in trial.readings() { reading.leg.counter == counter }
   }
 }
 
-pub spec fn was_in_good_loop(
-  counter: Str,
-  trials: [Trial],
-  reference: Str,
-  tolerance_ps: Tolerance,
-) -> Bool {
+pub spec fn was_in_good_loop(counter: Str, trials: [Trial], plan: Plan) -> Bool {
   any trial in trials {
-    judge(trial.readings(), reference, tolerance_ps) is :good(_)
+    plan.verdict(trial) is :good(_)
       and any reading in trial.readings() { reading.leg.counter == counter }
   }
 }
 
 // `trials` are those of the whole campaign.
-pub spec fn is_in_doubt(
-  counter: Str,
-  trials: [Trial],
-  reference: Str,
-  tolerance_ps: Tolerance,
-) -> Bool {
-  was_in_bad_loop(counter, trials, reference, tolerance_ps)
-    and not was_in_good_loop(counter, trials, reference, tolerance_ps)
+pub spec fn is_in_doubt(counter: Str, trials: [Trial], plan: Plan) -> Bool {
+  was_in_bad_loop(counter, trials, plan) and not was_in_good_loop(counter, trials, plan)
 }
 
-pub spec fn is_disputed(
-  route: Route,
-  trials: [Trial],
-  reference: Str,
-  tolerance_ps: Tolerance,
-) -> Bool {
-  any reading in route.readings {
-    was_in_bad_loop(reading.leg.counter, trials, reference, tolerance_ps)
-  }
+pub spec fn is_disputed(route: Route, trials: [Trial], plan: Plan) -> Bool {
+  any reading in route.readings { was_in_bad_loop(reading.leg.counter, trials, plan) }
 }
 
-pub spec fn has_good_loop(
-  trials: [Trial],
-  reference: Str,
-  clock: Str,
-  tolerance_ps: Tolerance,
-) -> Bool {
+pub spec fn has_good_loop(trials: [Trial], plan: Plan, clock: Str) -> Bool {
   any trial in trials {
     readings = trial.readings()
-    judge(readings, reference, tolerance_ps) is :good(_)
+    plan.verdict(trial) is :good(_)
       and any i in 1..readings.size { readings[i].leg.pair.from == clock }
   }
 }
@@ -170,32 +143,30 @@ pub spec fn is_justified(
   offset: Offset,
   trials: [Trial],
   in_doubt: Set<Text>,
-  reference: Str,
+  plan: Plan,
   clock: Str,
-  tolerance_ps: Tolerance,
 ) -> Bool {
   match offset {
-    :cross_checked(one, other) => confirm(one, other, reference, clock, tolerance_ps)
+    :cross_checked(one, other) => confirm(one, other, plan.reference, clock, plan.tolerance_ps)
       and any trial in trials { is_from(one, trial) and is_from(other, trial) }
-    :unchecked(route) => not has_good_loop(trials, reference, clock, tolerance_ps)
-      and was_measured(route, trials, reference, clock)
-      and not is_disputed(route, trials, reference, tolerance_ps)
+    :unchecked(route) => not has_good_loop(trials, plan, clock)
+      and was_measured(route, trials, plan.reference, clock)
+      and not is_disputed(route, trials, plan)
       and not route.uses_any(in_doubt)
       and every other: Route {
-        if was_measured(other, trials, reference, clock) and beats(other, route, trials) {
-          is_disputed(other, trials, reference, tolerance_ps) or other.uses_any(in_doubt)
+        if was_measured(other, trials, plan.reference, clock) and beats(other, route, trials) {
+          is_disputed(other, trials, plan) or other.uses_any(in_doubt)
         }
       }
     :last_resort(_) => false  // It's outside these rules, and only given if the plan asks.
-    :unavailable(reason) => not has_good_loop(trials, reference, clock, tolerance_ps)
+    :unavailable(reason) => not has_good_loop(trials, plan, clock)
       and every route: Route {
-        if was_measured(route, trials, reference, clock) {
-          is_disputed(route, trials, reference, tolerance_ps) or route.uses_any(in_doubt)
+        if was_measured(route, trials, plan.reference, clock) {
+          is_disputed(route, trials, plan) or route.uses_any(in_doubt)
         }
       }
       and (reason is :counter_in_doubt) == any route: Route {
-        was_measured(route, trials, reference, clock)
-          and not is_disputed(route, trials, reference, tolerance_ps)
+        was_measured(route, trials, plan.reference, clock) and not is_disputed(route, trials, plan)
       }
   }
 }
@@ -276,25 +247,20 @@ fn routes(round: Int, readings: [Reading], reference: Str, clock: Str) -> List<R
 
 // `trials` are the ones that the clock took part in, while `in_doubt` comes from the whole
 // campaign.
-pub fn assess(
-  trials: [Trial],
-  in_doubt: Set<Text>,
-  reference: Str,
-  clock: Str,
-  tolerance_ps: Tolerance,
-) -> Offset {
-  claim is_justified(result, trials, in_doubt, reference, clock, tolerance_ps)
+pub fn assess(trials: [Trial], in_doubt: Set<Text>, plan: Plan, clock: Str) -> Offset {
+  claim is_justified(result, trials, in_doubt, plan, clock)
   claim if result is :cross_checked(one, other) {
-    confirm(one, other, reference, clock, tolerance_ps)
+    confirm(one, other, plan.reference, clock, plan.tolerance_ps)
   }
 
   claim if result is :unchecked(route) {
-    joins(route, reference, clock) and are_simultaneous(route.readings)
+    joins(route, plan.reference, clock) and are_simultaneous(route.readings)
   }
 
   // A clock that was in a good loop is never denied its status.
   claim every trial in trials {
-    if cross_check(trial.round, trial.readings(), reference, clock, tolerance_ps) is not none {
+    if cross_check(trial.round, trial.readings(), plan.reference, clock, plan.tolerance_ps)
+        is not none {
       result is :cross_checked(_, _)
     }
   }
@@ -305,9 +271,7 @@ pub fn assess(
     reason
       == if every trial in trials { trial.was_interrupted() } {
         :not_reached
-      } else if any trial in trials {
-        judge(trial.readings(), reference, tolerance_ps) is :bad(_)
-      } {
+      } else if any trial in trials { plan.verdict(trial) is :bad(_) } {
         :routes_disagree
       } else {
         :no_usable_route
@@ -315,16 +279,14 @@ pub fn assess(
   }
 
   for trial in trials {
-    readings = trial.readings()
-    if cross_check(trial.round, readings, reference, clock, tolerance_ps) is some((one, other)) {
-      return :cross_checked(one, other)
-    }
+    checked = cross_check(trial.round, trial.readings(), plan.reference, clock, plan.tolerance_ps)
+    if checked is some((one, other)) { return :cross_checked(one, other) }
   }
 
   // Any counter of a bad loop may be the faulty one, so none of them is believed without a check.
-  disputed = counters_of_bad_loops(trials, reference, tolerance_ps)
+  disputed = counters_of_bad_loops(trials, plan)
   undisputed =
-    measured_routes(trials, reference, clock).filter(route => not route.uses_any(disputed))
+    measured_routes(trials, plan.reference, clock).filter(route => not route.uses_any(disputed))
   allowed = undisputed.filter(route => not route.uses_any(in_doubt))
   if best_route(allowed, trials) is some(best) { return :unchecked(best) }
 
@@ -449,48 +411,41 @@ proof fn counts_rise(values: [i128], low: Int, high: Int) {
   if values.size > 0 { counts_rise(values[..values.size - 1], low, high) }
 }
 
-pub fn counters_in_doubt(trials: [Trial], reference: Str, tolerance_ps: Tolerance) -> Set<Text> {
-  claim every counter: Text {
-    result.has(counter) == is_in_doubt(counter, trials, reference, tolerance_ps)
-  }
+pub fn counters_in_doubt(trials: [Trial], plan: Plan) -> Set<Text> {
+  claim every counter: Text { result.has(counter) == is_in_doubt(counter, trials, plan) }
 
   var cleared = Set<Text>()
   for done, trial in trials {
     invariant every counter: Text {
-      cleared.has(counter) == was_in_good_loop(counter, trials[..done], reference, tolerance_ps)
+      cleared.has(counter) == was_in_good_loop(counter, trials[..done], plan)
     }
 
-    readings = trial.readings()
-    if judge(readings, reference, tolerance_ps) is :good(_) {
-      cleared.extend(readings.map(reading => reading.leg.counter))
+    if plan.verdict(trial) is :good(_) {
+      cleared.extend(trial.readings().map(reading => reading.leg.counter))
     }
   }
 
-  counters_of_bad_loops(trials, reference, tolerance_ps).difference(cleared)
+  counters_of_bad_loops(trials, plan).difference(cleared)
 }
 
-fn counters_of_bad_loops(trials: [Trial], reference: Str, tolerance_ps: Tolerance) -> Set<Text> {
+fn counters_of_bad_loops(trials: [Trial], plan: Plan) -> Set<Text> {
   claim every counter: Text {
-    result.has(counter) == was_in_bad_loop(counter, trials, reference, tolerance_ps)
+    result.has(counter) == was_in_bad_loop(counter, trials, plan)
   }
 
-  claim result.is_empty() == every trial in trials {
-    judge(trial.readings(), reference, tolerance_ps) is not :bad(_)
-  }
+  claim result.is_empty() == every trial in trials { plan.verdict(trial) is not :bad(_) }
 
   var counters = Set<Text>()
   for done, trial in trials {
     invariant every counter: Text {
-      counters.has(counter) == was_in_bad_loop(counter, trials[..done], reference, tolerance_ps)
+      counters.has(counter) == was_in_bad_loop(counter, trials[..done], plan)
     }
 
-    invariant counters.is_empty() == every earlier in trials[..done] {
-      judge(earlier.readings(), reference, tolerance_ps) is not :bad(_)
-    }
+    invariant counters.is_empty()
+      == every earlier in trials[..done] { plan.verdict(earlier) is not :bad(_) }
 
-    readings = trial.readings()
-    if judge(readings, reference, tolerance_ps) is :bad(_) {
-      counters.extend(readings.map(reading => reading.leg.counter))
+    if plan.verdict(trial) is :bad(_) {
+      counters.extend(trial.readings().map(reading => reading.leg.counter))
     }
   }
 

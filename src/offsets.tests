@@ -1,8 +1,11 @@
-import ./helpers { reading, trial }
+import ./helpers { plan_for, reading, trial }
+
+// Only its reference and its tolerance of 10 ps matter here.
+const lab = plan_for(1, 1)
 
 // `others` are the campaign's trials that the clock had no part in.
 fn describe(clock: Str, trials: [Trial], others: [Trial] = []) -> Text {
-  match assess(trials, counters_in_doubt(trials + others, "REF", 10), "REF", clock, 10) {
+  match assess(trials, counters_in_doubt(trials + others, lab), lab, clock) {
     :cross_checked(one, other) => "{one.offset_ps()}, checked by {other.offset_ps()}"
     :unchecked(route) => "{route.offset_ps()}, unchecked"
     :last_resort(route) => "{route.offset_ps()}, as a last resort"
@@ -94,16 +97,16 @@ fn loop_on(first: Str, second: Str, sum_ps: Int, second_start: Duration = 1s) ->
 
 test "a counter is in doubt if it was in a bad loop and no good one, in whichever order" {
   (bad, good) = (loop_on("c1", "c2", 11), loop_on("c2", "c3", 10))
-  expect counters_in_doubt([bad, good], "REF", 10) == Set.of(["c1"])
-  expect counters_in_doubt([good, bad], "REF", 10) == Set.of(["c1"])
-  expect counters_in_doubt([bad, good, bad], "REF", 10) == Set.of(["c1"])
+  expect counters_in_doubt([bad, good], lab) == Set.of(["c1"])
+  expect counters_in_doubt([good, bad], lab) == Set.of(["c1"])
+  expect counters_in_doubt([bad, good, bad], lab) == Set.of(["c1"])
 }
 
 test "a loop that wasn't judged neither puts a counter in doubt nor clears it" {
   sum_ps = each(0, 99)
   unjudged = each(loop_on("c1", "c3", sum_ps, 5s), trial([reading("c1", "REF", "Z", sum_ps)]))
-  expect counters_in_doubt([unjudged], "REF", 10).is_empty()
-  expect counters_in_doubt([loop_on("c1", "c2", 11), unjudged], "REF", 10) == Set.of(["c1", "c2"])
+  expect counters_in_doubt([unjudged], lab).is_empty()
+  expect counters_in_doubt([loop_on("c1", "c2", 11), unjudged], lab) == Set.of(["c1", "c2"])
 }
 
 test "a longer route gives the offset if the shortest has a counter in doubt" {

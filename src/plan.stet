@@ -1,7 +1,7 @@
 // What the lab asks for, as it's read from the plan file.
 import json { Json }
 import time
-import ./loops { Tolerance }
+import ./loops { Tolerance, Trial, Verdict, exact_sum, judge, leads }
 import ./zeroing { Rules }
 
 pub data Plan {
@@ -24,6 +24,17 @@ pub Plan is Json {
   gate as "gate_ms"
   deadline as "deadline_ms"
   timeout as "timeout_ms"
+}
+
+pub fn Plan.verdict(self, trial: Trial) -> Verdict {
+  // Other claims call this too, so these hold it to the plan's reference and tolerance.
+  spec readings = trial.readings()
+  claim if result is :good(_) | :bad(_) {
+    leads(readings, @reference, @reference)
+      and (result is :good(_)) == (exact_sum(readings).abs() <= @tolerance_ps)
+  }
+
+  judge(trial.readings(), @reference, @tolerance_ps)
 }
 
 pub type Name = Text where is_name(it), "must be printable and not blank"

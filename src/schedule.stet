@@ -3,7 +3,7 @@
 //
 // `next_round` fills a round. `next_first_try` chooses the counters for untried clocks, and
 // `next_repeat` those for a loop that failed. `record` then decides what's repeated.
-import ./loops { Trial, judge }
+import ./loops { Trial }
 import ./measurement { Leg, Pair }
 import ./plan { Plan }
 import ./suspects { Standing, Suspects }
@@ -360,7 +360,7 @@ fn Schedule.record(edit self, assignment: Assignment, trial: Trial) {
 
   proof trial_bears_out_its_team(assignment, trial, @recorded, @plan)
   @recorded = proof_only(@recorded + [trial])
-  verdict = judge(trial.readings(), @plan.reference, @plan.tolerance_ps)
+  verdict = @plan.verdict(trial)
   @suspects.record(trial, verdict)
 
   Assignment { job, team } = assignment

@@ -190,7 +190,7 @@ test "from the fourth repeat on, a clock goes through the pairs that aren't know
 
       played = play(assignment, rack, round)
       schedule.record(assignment, played)
-      suspects.record(played, judge(played.readings(), "REF", plan.tolerance_ps))
+      suspects.record(played, plan.verdict(played))
     }
   }
 
@@ -235,7 +235,7 @@ test "however old the suspicions are, no repeat passes over a counter that suits
 
       played = play(assignment, rack, round)
       schedule.record(assignment, played)
-      timeless.record(Trial { ..played, round: 1 }, judge(played.readings(), "REF", 10))
+      timeless.record(Trial { ..played, round: 1 }, plan.verdict(played))
     }
   }
 

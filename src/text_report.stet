@@ -2,7 +2,7 @@
 import unicode
 import ./campaign { Campaign }
 import ./findings { CounterFinding, Finding, clock_status, counter_status }
-import ./loops { Verdict, judge }
+import ./loops { Verdict }
 import ./measurement { Interval, Measurement }
 import ./offsets { Route }
 import ./plan { Plan }
@@ -20,7 +20,7 @@ pub fn text(plan: Plan, campaign: Campaign, found: [Finding]) -> Text {
   if is_zeroed { output += zeroing_section(plan, campaign) }
 
   for trial in campaign.trials {
-    verdict = judge(trial.readings(), plan.reference, plan.tolerance_ps)
+    verdict = plan.verdict(trial)
     output += "\nRound {trial.round}: {describe_verdict(verdict)}\n"
     output += measurement_lines(trial.measurements, shows_raw: is_zeroed)
   }

@@ -109,7 +109,7 @@ proof fn trial_bears_out_its_team(
   claim every clock in assignment.job.clocks {
     every counter: Text {
       if is_spared(counter, assignment.job.failed_teams + [assignment.team])
-          or judge(trial.readings(), plan.reference, plan.tolerance_ps) is :good(_) {
+          or plan.verdict(trial) is :good(_) {
         got_past(clock, counter, earlier + [trial], plan)
       }
     }

@@ -35,7 +35,7 @@ pub spec fn Schedule.can_record(self, assignment: Assignment) -> Bool {
 pub spec fn got_past(clock: Str, counter: Str, trials: [Trial], plan: Plan) -> Bool {
   any trial in trials {
     trial.visits(clock)
-      and (judge(trial.readings(), plan.reference, plan.tolerance_ps) is :good(_)
+      and (plan.verdict(trial) is :good(_)
         or (trial.measurements.size == 2
           and every measurement in trial.measurements { measurement.leg.counter != counter }))
   }
