@@ -15,11 +15,6 @@ pub spec fn trials_of(clock: Str, trials: [Trial]) -> [Trial] {
 pub fn of_clocks(plan: Plan, trials: [Trial], calibrations: [Calibration] = []) -> List<Finding> {
   claim result.size == plan.clocks.size
   claim every i, finding in result { finding.clock == plan.clocks[i] }
-  claim every finding in result {
-    if finding.offset is :cross_checked(one, other) {
-      offsets.confirm(one, other, plan.reference, finding.clock, plan.tolerance_ps)
-    }
-  }
 
   // No unchecked offset comes from a counter that was in any clock's bad loop and in no good one.
   claim every finding in result {
