@@ -2,10 +2,11 @@ import sim
 import ./bench {
   Bench, ClockModel, Contacts, CounterModel, Fault, Relays, StandIns, Tallies, Tally,
 }
+import ./doubt { counters_in_doubt }
 import ./findings
 import ./helpers { plan_for, repeats_needed }
 import ./measurement { Pair, Sample }
-import ./offsets { Offset, assess, counters_in_doubt }
+import ./offsets { Offset, assess }
 
 // Clock Kn starts n ns ahead of the reference, and gains n ps each millisecond. So readings of
 // different intervals, or of the wrong pair, are far outside the tolerance.

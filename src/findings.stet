@@ -1,7 +1,8 @@
 // Works out what a campaign found about each clock and counter. Both reports are made from this.
 import ./campaign { Campaign }
+import ./doubt { counters_in_doubt, is_in_doubt }
 import ./loops { Trial, Verdict }
-import ./offsets { Offset, Reason, assess, counters_in_doubt, last_resort }
+import ./offsets { Offset, Reason, assess, last_resort }
 import ./plan { Plan }
 import ./zeroing { Calibration, Status }
 
@@ -19,7 +20,7 @@ pub fn of_clocks(plan: Plan, trials: [Trial], calibrations: [Calibration] = []) 
   // No unchecked offset comes from a counter that was in any clock's bad loop and in no good one.
   claim every finding in result {
     if finding.offset is :unchecked(route) | :last_resort(route) {
-      every reading in route.readings { not offsets.is_in_doubt(reading.leg.counter, trials, plan) }
+      every reading in route.readings { not is_in_doubt(reading.leg.counter, trials, plan) }
     }
   }
 

@@ -27,6 +27,11 @@ pub fn trial(readings: [Reading], round: Size = 1) -> Trial {
   Trial { round, gate: Interval { start: 1s, end: 2s }, measurements }
 }
 
+// A loop of clock Z, which `plan_for` judges bad if its sum is over 10.
+pub fn loop_of_z(first: Str, second: Str, sum_ps: Int, second_start: Duration = 1s) -> Trial {
+  trial([reading(first, "REF", "Z", sum_ps), reading(second, "Z", "REF", 0, start: second_start)])
+}
+
 pub fn numbered_clocks(count: Size) -> List<Text> { List.filled_by(count, i => "K{i + 1}") }
 
 pub fn numbered_counters(count: Size) -> List<Text> { List.filled_by(count, i => "c{i + 1}") }

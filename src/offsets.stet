@@ -1,4 +1,5 @@
 // Works out a clock's offset from the reference, and how far it can be trusted.
+import ./doubt { counters_of_loops, was_in_bad_loop }
 import ./loops { Tolerance, Trial, are_simultaneous, exact_sum, judge, leads, sum_ps }
 import ./measurement { Interval, Pair, Reading }
 import ./plan { Plan }
@@ -105,25 +106,6 @@ pub spec fn beats(one: Route, other: Route, trials: [Trial]) -> Bool {
   } else {
     was_on_time(one, trials)
   }
-}
-
-pub spec fn was_in_bad_loop(counter: Str, trials: [Trial], plan: Plan) -> Bool {
-  any trial in trials {
-    plan.verdict(trial) is :bad(_)
-      and any reading in trial.readings() { reading.leg.counter == counter }
-  }
-}
-
-pub spec fn was_in_good_loop(counter: Str, trials: [Trial], plan: Plan) -> Bool {
-  any trial in trials {
-    plan.verdict(trial) is :good(_)
-      and any reading in trial.readings() { reading.leg.counter == counter }
-  }
-}
-
-// `trials` are those of the whole campaign.
-pub spec fn is_in_doubt(counter: Str, trials: [Trial], plan: Plan) -> Bool {
-  was_in_bad_loop(counter, trials, plan) and not was_in_good_loop(counter, trials, plan)
 }
 
 pub spec fn is_disputed(route: Route, trials: [Trial], plan: Plan) -> Bool {
@@ -279,7 +261,7 @@ pub fn assess(trials: [Trial], in_doubt: Set<Text>, plan: Plan, clock: Str) -> O
   }
 
   // Any counter of a bad loop may be the faulty one, so none of them is believed without a check.
-  disputed = counters_of_bad_loops(trials, plan)
+  disputed = counters_of_loops(:bad, trials, plan)
   undisputed =
     measured_routes(trials, plan.reference, clock).filter(route => not route.uses_any(disputed))
   allowed = undisputed.filter(route => not route.uses_any(in_doubt))
@@ -404,45 +386,4 @@ proof fn counts_rise(values: [i128], low: Int, high: Int) {
   }
 
   if values.size > 0 { counts_rise(values[..values.size - 1], low, high) }
-}
-
-pub fn counters_in_doubt(trials: [Trial], plan: Plan) -> Set<Text> {
-  claim every counter: Text { result.has(counter) == is_in_doubt(counter, trials, plan) }
-
-  var cleared = Set<Text>()
-  for done, trial in trials {
-    invariant every counter: Text {
-      cleared.has(counter) == was_in_good_loop(counter, trials[..done], plan)
-    }
-
-    if plan.verdict(trial) is :good(_) {
-      cleared.extend(trial.readings().map(reading => reading.leg.counter))
-    }
-  }
-
-  counters_of_bad_loops(trials, plan).difference(cleared)
-}
-
-fn counters_of_bad_loops(trials: [Trial], plan: Plan) -> Set<Text> {
-  claim every counter: Text {
-    result.has(counter) == was_in_bad_loop(counter, trials, plan)
-  }
-
-  claim result.is_empty() == every trial in trials { plan.verdict(trial) is not :bad(_) }
-
-  var counters = Set<Text>()
-  for done, trial in trials {
-    invariant every counter: Text {
-      counters.has(counter) == was_in_bad_loop(counter, trials[..done], plan)
-    }
-
-    invariant counters.is_empty()
-      == every earlier in trials[..done] { plan.verdict(earlier) is not :bad(_) }
-
-    if plan.verdict(trial) is :bad(_) {
-      counters.extend(trial.readings().map(reading => reading.leg.counter))
-    }
-  }
-
-  counters
 }

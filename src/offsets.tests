@@ -1,4 +1,5 @@
-import ./helpers { plan_for, reading, trial }
+import ./doubt { counters_in_doubt }
+import ./helpers { loop_of_z, plan_for, reading, trial }
 
 // Only its reference and its tolerance of 10 ps matter here.
 const lab = plan_for(1, 1)
@@ -87,38 +88,19 @@ test "a reading is late unless it covers the gate of its own round" {
 test "a late route gives the offset if the one that was on time isn't allowed" {
   on_time = trial([reading("c3", "REF", "A", 104)])
   late = trial([reading("c1", "REF", "A", 100, start: 5s)], round: 2)
-  expect describe("A", [on_time, late], [loop_on("c3", "c4", 11)]) == "100, unchecked"
-}
-
-// A loop of another clock, which is bad if its sum is over 10.
-fn loop_on(first: Str, second: Str, sum_ps: Int, second_start: Duration = 1s) -> Trial {
-  trial([reading(first, "REF", "Z", sum_ps), reading(second, "Z", "REF", 0, start: second_start)])
-}
-
-test "a counter is in doubt if it was in a bad loop and no good one, in whichever order" {
-  (bad, good) = (loop_on("c1", "c2", 11), loop_on("c2", "c3", 10))
-  expect counters_in_doubt([bad, good], lab) == Set.of(["c1"])
-  expect counters_in_doubt([good, bad], lab) == Set.of(["c1"])
-  expect counters_in_doubt([bad, good, bad], lab) == Set.of(["c1"])
-}
-
-test "a loop that wasn't judged neither puts a counter in doubt nor clears it" {
-  sum_ps = each(0, 99)
-  unjudged = each(loop_on("c1", "c3", sum_ps, 5s), trial([reading("c1", "REF", "Z", sum_ps)]))
-  expect counters_in_doubt([unjudged], lab).is_empty()
-  expect counters_in_doubt([loop_on("c1", "c2", 11), unjudged], lab) == Set.of(["c1", "c2"])
+  expect describe("A", [on_time, late], [loop_of_z("c3", "c4", 11)]) == "100, unchecked"
 }
 
 test "a longer route gives the offset if the shortest has a counter in doubt" {
   by_way_of_b = trial([reading("c1", "REF", "B", 40), reading("c2", "B", "A", 60)])
   direct = trial([reading("c3", "A", "REF", -103)], round: 2)
-  expect describe("A", [by_way_of_b, direct], [loop_on("c3", "c4", 11)]) == "100, unchecked"
-  expect describe("A", [by_way_of_b, direct], [loop_on("c3", each("c1", "c2"), 11)])
+  expect describe("A", [by_way_of_b, direct], [loop_of_z("c3", "c4", 11)]) == "100, unchecked"
+  expect describe("A", [by_way_of_b, direct], [loop_of_z("c3", each("c1", "c2"), 11)])
     == "counter_in_doubt"
 }
 
 test "doubt is only the reason if the clock would otherwise have had an offset" {
-  others = [loop_on("c3", "c4", 11)]
+  others = [loop_of_z("c3", "c4", 11)]
   expect describe("A", [bad_loop()], others) == "routes_disagree"
   expect describe("A", [bad_loop(), trial([reading("c3", "REF", "A", 110)])], others)
     == "counter_in_doubt"
@@ -130,7 +112,7 @@ test "doubt is only the reason if the clock would otherwise have had an offset" 
 
 test "another clock's good loop doesn't excuse a counter of this clock's bad loop" {
   direct = trial([reading("c1", "REF", "A", 100)])
-  expect describe("A", [bad_loop(), direct], [loop_on("c1", "c3", 0)]) == "routes_disagree"
+  expect describe("A", [bad_loop(), direct], [loop_of_z("c1", "c3", 0)]) == "routes_disagree"
 }
 
 fn describe_last_resort(trials: [Trial], in_doubt: [Text] = []) -> Text {
