@@ -5,8 +5,9 @@ import ./campaign { Campaign, Ending }
 import ./findings { CounterFinding, Finding, clock_status, counter_status }
 import ./loops { Trial }
 import ./measurement { Interval, Measurement, Problem }
-import ./offsets { Reason, Route }
+import ./offsets { Reason }
 import ./plan { Plan }
+import ./routes { Route }
 import ./zeroing { Calibration, Failure }
 
 data Document is Json {

@@ -1,5 +1,6 @@
 import ./doubt { counters_in_doubt }
 import ./helpers { loop_of_z, plan_for, reading, trial }
+import ./measurement { Interval }
 
 // Only its reference and its tolerance of 10 ps matter here.
 const lab = plan_for(1, 1)

@@ -4,8 +4,8 @@ import ./campaign { Campaign }
 import ./findings { CounterFinding, Finding, clock_status, counter_status }
 import ./loops { Verdict }
 import ./measurement { Interval, Measurement }
-import ./offsets { Route }
 import ./plan { Plan }
+import ./routes { Route }
 import ./zeroing { Calibration, Failure }
 
 pub fn text(plan: Plan, campaign: Campaign, found: [Finding]) -> Text {
