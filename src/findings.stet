@@ -1,8 +1,9 @@
 // Works out what a campaign found about each clock and counter. Both reports are made from this.
 import ./campaign { Campaign }
 import ./doubt { counters_in_doubt, is_in_doubt }
+import ./last_resort
 import ./loops { Trial, Verdict }
-import ./offsets { Offset, Reason, assess, last_resort }
+import ./offsets { Offset, Reason, assess, is_justified }
 import ./plan { Plan }
 import ./zeroing { Calibration, Status }
 
@@ -28,20 +29,14 @@ pub fn of_clocks(plan: Plan, trials: [Trial], calibrations: [Calibration] = []) 
   claim every finding in result {
     own = trials_of(finding.clock, trials)
     doubted = counters_in_doubt(trials, plan)
-    if finding.offset is :last_resort(route) {
-      plan.last_resort
-        and assess(own, doubted, plan, finding.clock) is :unavailable(:routes_disagree)
-        and offsets.is_direct(route, own, plan.reference, finding.clock)
-    } else {
-      offsets.is_justified(finding.offset, own, doubted, plan, finding.clock)
-    }
+    is_justified(finding.offset, own, doubted, plan, finding.clock)
   }
 
   // If the plan asks, a clock whose routes disagree gets its last resort whenever it has one.
   claim every finding in result {
     own = trials_of(finding.clock, trials)
     doubted = counters_in_doubt(trials, plan)
-    found = last_resort(own, doubted, plan.reference, finding.clock)
+    found = last_resort.median_route(own, doubted, plan.reference, finding.clock)
     match finding.offset {
       :last_resort(route) => found == route
       :unavailable(:routes_disagree) => not plan.last_resort or found is none
@@ -68,20 +63,8 @@ pub fn of_clocks(plan: Plan, trials: [Trial], calibrations: [Calibration] = []) 
   plan.clocks.map(clock => {
     own = by_clock.get(clock) else []
     bad_loops = own.count(trial => plan.verdict(trial) is :bad(_))
-
-    Finding { clock, offset: offset_of(clock, own, in_doubt, plan), bad_loops }
+    Finding { clock, offset: assess(own, in_doubt, plan, clock), bad_loops }
   })
-}
-
-fn offset_of(clock: Str, own: [Trial], in_doubt: Set<Text>, plan: Plan) -> Offset {
-  assessed = assess(own, in_doubt, plan, clock)
-  if plan.last_resort
-      and assessed is :unavailable(:routes_disagree)
-      and last_resort(own, in_doubt, plan.reference, clock) is some(route) {
-    return :last_resort(route)
-  }
-
-  assessed
 }
 
 // Asking for a last resort changes no clock but those whose routes disagree, and marks each of

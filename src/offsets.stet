@@ -1,7 +1,8 @@
 // Works out a clock's offset from the reference, and how far it can be trusted.
 import ./doubt { counters_of_loops, was_in_bad_loop }
+import ./last_resort
 import ./loops { Tolerance, Trial, exact_sum, judge, leads }
-import ./measurement { Pair, Reading }
+import ./measurement { Reading }
 import ./plan { Plan }
 import ./routes {
   Route, beats, best_route, exact_offset, is_end_of, is_from, joins, measured_routes, was_measured,
@@ -40,16 +41,26 @@ pub spec fn confirm(
     }
 }
 
-pub spec fn is_disputed(route: Route, trials: [Trial], plan: Plan) -> Bool {
+spec fn is_disputed(route: Route, trials: [Trial], plan: Plan) -> Bool {
   any reading in route.readings { was_in_bad_loop(reading.leg.counter, trials, plan) }
 }
 
-pub spec fn has_good_loop(trials: [Trial], plan: Plan, clock: Str) -> Bool {
+spec fn has_good_loop(trials: [Trial], plan: Plan, clock: Str) -> Bool {
   any trial in trials {
     readings = trial.readings()
     plan.verdict(trial) is :good(_)
       and any i in 1..readings.size { readings[i].leg.pair.from == clock }
   }
+}
+
+// Whether the clock has had a bad loop and no good one, and has no route that avoids the counters
+// of its bad loops.
+spec fn routes_disagree(trials: [Trial], plan: Plan, clock: Str) -> Bool {
+  any trial in trials { plan.verdict(trial) is :bad(_) }
+    and not has_good_loop(trials, plan, clock)
+    and every route: Route {
+      if was_measured(route, trials, plan.reference, clock) { is_disputed(route, trials, plan) }
+    }
 }
 
 // What each status promises, given the trials that the clock took part in and the counters in
@@ -74,7 +85,8 @@ pub spec fn is_justified(
           is_disputed(other, trials, plan) or other.uses_any(in_doubt)
         }
       }
-    :last_resort(_) => false  // It's outside these rules, and only given if the plan asks.
+    :last_resort(route) => routes_disagree(trials, plan, clock)
+      and last_resort.is_permitted(route, trials, in_doubt, plan, clock)
     :unavailable(reason) => not has_good_loop(trials, plan, clock)
       and every route: Route {
         if was_measured(route, trials, plan.reference, clock) {
@@ -115,6 +127,15 @@ fn cross_check(
   if cut <= readings.size - cut { (outward, homeward) } else { (homeward, outward) }
 }
 
+fn first_cross_check(trials: [Trial], plan: Plan, clock: Str) -> (Route, Route)? {
+  for trial in trials {
+    checked = cross_check(trial.round, trial.readings(), plan.reference, clock, plan.tolerance_ps)
+    if checked is not none { return checked }
+  }
+
+  none
+}
+
 // `trials` are the ones that the clock took part in, while `in_doubt` comes from the whole
 // campaign.
 pub fn assess(trials: [Trial], in_doubt: Set<Text>, plan: Plan, clock: Str) -> Offset {
@@ -126,6 +147,14 @@ pub fn assess(trials: [Trial], in_doubt: Set<Text>, plan: Plan, clock: Str) -> O
         is not none {
       result is :cross_checked(_, _)
     }
+  }
+
+  // If the plan asks, a clock whose routes disagree gets its last resort whenever it has one.
+  spec median = last_resort.median_route(trials, in_doubt, plan.reference, clock)
+  claim match result {
+    :last_resort(route) => median == route
+    :unavailable(:routes_disagree) => not plan.last_resort or median is none
+    else => true
   }
 
   // The reason that's given for an unavailable clock is the true one. `is_justified` says when
@@ -141,9 +170,8 @@ pub fn assess(trials: [Trial], in_doubt: Set<Text>, plan: Plan, clock: Str) -> O
       }
   }
 
-  for trial in trials {
-    checked = cross_check(trial.round, trial.readings(), plan.reference, clock, plan.tolerance_ps)
-    if checked is some((one, other)) { return :cross_checked(one, other) }
+  if first_cross_check(trials, plan, clock) is some((one, other)) {
+    return :cross_checked(one, other)
   }
 
   // Any counter of a bad loop may be the faulty one, so none of them is believed without a check.
@@ -155,96 +183,10 @@ pub fn assess(trials: [Trial], in_doubt: Set<Text>, plan: Plan, clock: Str) -> O
 
   if not undisputed.is_empty() { return :unavailable(:counter_in_doubt) }
   if trials.all(trial => trial.was_interrupted()) { return :unavailable(:not_reached) }
-  :unavailable(if disputed.is_empty() { :no_usable_route } else { :routes_disagree })
-}
-
-// Whether the route is one usable reading between the clock and the reference, with its round.
-pub spec fn is_direct(route: Route, trials: [Trial], reference: Str, clock: Str) -> Bool {
-  route.readings.size == 1 and joins(route, reference, clock) and any trial in trials {
-    trial.round == route.round and trial.readings().has(route.readings[0])
-  }
-}
-
-// Whether fewer than half of the values are below this one, and at least half are at or below it.
-spec fn is_lower_median(median: Int, values: [i128]) -> Bool {
-  2 * values.count(value => value < median) < values.size
-    and 2 * values.count(value => value <= median) >= values.size
-}
-
-spec fn can_be_last_resort(route: Route, direct: [Route], in_doubt: Set<Text>) -> Bool {
-  is_lower_median(route.offset_ps(), direct.map(each => each.offset_ps()))
-    and not route.uses_any(in_doubt)
-}
-
-// Returns the first of the clock's direct readings that has their median value. A counter in doubt
-// counts toward the median, but its reading is never returned, since no offset may come from it.
-pub fn last_resort(trials: [Trial], in_doubt: Set<Text>, reference: Str, clock: Str) -> Route? {
-  claim if result is some(route) {
-    is_direct(route, trials, reference, clock) and not route.uses_any(in_doubt)
+  if disputed.is_empty() { return :unavailable(:no_usable_route) }
+  if last_resort.route_for(trials, in_doubt, plan, clock) is some(route) {
+    return :last_resort(route)
   }
 
-  // If any qualifies, it's the first that does.
-  spec all = direct_routes(trials, reference, clock)
-  claim every i, route in all {
-    if can_be_last_resort(route, all, in_doubt) {
-      result == route or any j in 0..i { can_be_last_resort(all[j], all, in_doubt) }
-    }
-  }
-
-  claim if result is some(route) { can_be_last_resort(route, all, in_doubt) }
-
-  direct = direct_routes(trials, reference, clock)
-  offsets_ps = direct.map(route => route.offset_ps())
-  median_ps = try lower_median(offsets_ps)
-  prove every route in direct {
-    can_be_last_resort(route, direct, in_doubt)
-      == (route.offset_ps() == median_ps and not route.uses_any(in_doubt))
-  } by {
-    counts_rise(offsets_ps, route.offset_ps(), median_ps)
-    counts_rise(offsets_ps, median_ps, route.offset_ps())
-  }
-
-  direct.first_where(route => route.offset_ps() == median_ps and not route.uses_any(in_doubt))
-}
-
-// Each usable reading between the clock and the reference, as a route, in the report's order.
-fn direct_routes(trials: [Trial], reference: Str, clock: Str) -> List<Route> {
-  claim every route in result { is_direct(route, trials, reference, clock) }
-  claim every route: Route {
-    if is_direct(route, trials, reference, clock) and clock != reference { result.has(route) }
-  }
-
-  trials.flat_map(trial => {
-    trial.readings().filter_map(reading => direct_route(trial.round, reading, reference, clock))
-  })
-}
-
-fn direct_route(round: Int, reading: Reading, reference: Str, clock: Str) -> Route? {
-  Pair { from, to } = reading.leg.pair
-  if from == reference and to == clock {
-    Route { round, direction: :outward, readings: [reading] }
-  } else if from == clock and to == reference {
-    Route { round, direction: :homeward, readings: [reading] }
-  } else {
-    none
-  }
-}
-
-fn lower_median(values: [i128]) -> i128? {
-  claim if result is some(median) {
-    is_lower_median(median, values) and values.has(median)
-  } else {
-    values.is_empty()
-  }
-
-  if values.is_empty() { return none }
-  values.sorted()[(values.size - 1) / 2]
-}
-
-proof fn counts_rise(values: [i128], low: Int, high: Int) {
-  claim if low < high {
-    values.count(value => value <= low) <= values.count(value => value < high)
-  }
-
-  if values.size > 0 { counts_rise(values[..values.size - 1], low, high) }
+  :unavailable(:routes_disagree)
 }
