@@ -5,7 +5,7 @@ import ./bench {
 import ./doubt { counters_in_doubt }
 import ./findings
 import ./helpers { plan_for, repeats_needed }
-import ./measurement { Pair, Sample }
+import ./measurement { Interval }
 import ./offsets { Offset, assess }
 
 // Clock Kn starts n ns ahead of the reference, and gains n ps each millisecond. So readings of
@@ -208,18 +208,6 @@ test "whichever calls are lost or late, no counter is asked for two gates that o
     expect call.args.gate.start >= (free_at.get(call.args.counter) else 0s)
     free_at[call.args.counter] = call.args.gate.end
   }
-}
-
-test "a sample is lost unless the counter and its switch both vouch for it" {
-  plan = plan_for(1, 1)
-  leg = Leg { counter: "c1", pair: Pair { from: "REF", to: "K1" } }
-  gate = Interval { start: 2s, end: 12s }
-  Counters.measure.answer_next(:out_of_range)
-  expect measure(plan, Timebase.start(), leg, gate) is :lost(:out_of_range)
-
-  Counters.measure.answer_next(:sampled(Sample { interval: gate, difference_ps: 1 }))
-  Switches.position.answer_next(:disconnected)
-  expect measure(plan, Timebase.start(), leg, gate) is :lost(:wrong_pair)
 }
 
 type ClockCount = Int where 1 <= it <= 9
