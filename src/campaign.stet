@@ -4,12 +4,9 @@ import ./instruments { Counters, Switches, Timebase }
 import ./loops { Trial }
 import ./measurement { Leg, Pair }
 import ./plan { Plan }
-import ./rounds { has_one_job_each, has_time_for_a_round, is_genuine, run_round }
+import ./rounds { Round, has_time_for_a_round, is_genuine, measure_at_once }
 import ./schedule { Assignment, Schedule, got_past, share_no_counter, was_tried_enough }
 import ./zeroing { Calibration, Rules }
-
-// Only the schedule's rounds are numbered, from 1.
-const zeroing_round = 0
 
 pub data Campaign {
   started_at: Moment,
@@ -105,9 +102,9 @@ pub fn run(plan: Plan, timebase: Timebase) -> Campaign {
   claim are_the_measured_trials(result.trials, plan.settle)
 
   // The instruments are only used in rounds, which are numbered in the order that they're run.
-  claim never uses Switches except [run_round]
-  claim never uses Counters except [run_round]
-  claim never uses run_round except [run_zeroing, run_loops]
+  claim never uses Switches except [measure_at_once]
+  claim never uses Counters except [measure_at_once]
+  claim never uses measure_at_once except [run_zeroing, run_loops]
   claim before run_loops(_, _, _, round, _) { round == run_loops.calls.size + 1 }
 
   claim if plan.zeroing is some(rules) {
@@ -171,13 +168,14 @@ fn run_zeroing(plan: Plan, rules: Rules, timebase: Timebase) -> List<Calibration
       .filter(at => calibrations[at].status is :unfinished)
     if waiting.is_empty() or not has_time_for_a_round(plan, timebase) { return calibrations }
 
-    loops: List<List<Leg>> = waiting.map(at => [Leg { counter: calibrations[at].counter, pair }])
-    for i, trial in run_round(plan, timebase, zeroing_round, loops) {
+    legs = waiting.map(at => Leg { counter: calibrations[at].counter, pair })
+    round = measure_at_once(plan, timebase, legs)
+    for i, measurement in round.measurements {
       invariant are_of_each_counter(calibrations, plan)
       invariant every calibration in calibrations { is_well_founded(calibration, plan, rules) }
       invariant every at in waiting[i..] { calibrations[at].status is :unfinished }
 
-      calibrations[waiting[i]].record(trial.measurements[0], trial.gate, rules)
+      calibrations[waiting[i]].record(measurement, round.gate, rules)
     }
 
     if tasks.is_canceled() { return calibrations }
@@ -267,5 +265,50 @@ fn run_loops(
     every each in trial.measurements { is_genuine(each, trial.gate, plan.settle) }
   }
 
-  run_round(plan, timebase, round, loops).map(trial => trial.corrected(zeros))
+  measured = measure_at_once(plan, timebase, all_legs(loops))
+  as_trials(measured, round, loops).map(trial => trial.corrected(zeros))
+}
+
+fn all_legs(loops: [List<Leg>]) -> List<Leg> {
+  proved require has_one_job_each(loops)
+  claim result == loops.flat_map(legs => legs) and result.all_distinct(leg => leg.counter)
+
+  loops.flat_map(legs => legs)
+}
+
+// Deals the round's measurements back out to the loops that its legs came from.
+fn as_trials(measured: Round, round: Size, loops: [List<Leg>]) -> List<Trial> {
+  proved require measured.measurements.map(each => each.leg) == loops.flat_map(legs => legs)
+  claim result.size == loops.size
+  claim every i, trial in result {
+    trial.round == round and trial.gate == measured.gate and trial.has_legs(loops[i])
+  }
+
+  claim every trial in result {
+    every each in trial.measurements { measured.measurements.has(each) }
+  }
+
+  var trials = List<Trial>(), dealt = 0
+  for done, legs in loops {
+    invariant 0 <= dealt <= measured.measurements.size
+    invariant measured.measurements[dealt..].map(each => each.leg)
+      == loops[done..].flat_map(rest => rest)
+
+    measurements = measured.measurements[dealt..dealt + legs.size]
+    trials.push(Trial { round, gate: measured.gate, measurements })
+    dealt += legs.size
+  }
+
+  trials
+}
+
+// Whether no counter is on two legs, of one loop or of different loops.
+spec fn has_one_job_each(loops: [List<Leg>]) -> Bool {
+  every j in 0..loops.size {
+    loops[j].all_distinct(leg => leg.counter) and every i in 0..j {
+      every a in loops[i] {
+        every b in loops[j] { a.counter != b.counter }
+      }
+    }
+  }
 }

@@ -2,12 +2,14 @@
 // the counters measure over one gate.
 import tasks
 import ./instruments { Counters, Switches, Timebase }
-import ./loops { Trial }
 import ./measurement { Interval, Leg, Measurement, Outcome, Problem, admit }
 import ./plan { Plan }
 
 // A gate is set at least this far ahead, so that every counter is armed before it opens.
 const arming_time = 50ms
+
+// The gate is the interval that the counters were asked to cover.
+pub data Round { gate: Interval, measurements: List<Measurement> }
 
 // Whether the leg's counter gave this reading when it was asked for this gate, and its switch said
 // that it had settled on the leg's pair.
@@ -40,64 +42,38 @@ fn next_gate(plan: Plan, now: Duration) -> Interval {
   Interval { start, end: start + plan.gate }
 }
 
-// Whether no counter is on two legs, of one loop or of different loops.
-pub spec fn has_one_job_each(loops: [List<Leg>]) -> Bool {
-  every j in 0..loops.size {
-    loops[j].all_distinct(leg => leg.counter) and every i in 0..j {
-      every a in loops[i] {
-        every b in loops[j] { a.counter != b.counter }
-      }
-    }
-  }
-}
-
-spec fn has_job(counter: Str, loops: [List<Leg>]) -> Bool {
-  any legs in loops {
-    any leg in legs { leg.counter == counter }
-  }
-}
-
-pub fn run_round(plan: Plan, timebase: Timebase, round: Size, loops: [List<Leg>]) -> List<Trial> {
+// Runs one round. It has a measurement for each leg, in the same order.
+pub fn measure_at_once(plan: Plan, timebase: Timebase, legs: [Leg]) -> Round {
   // No counter is given two pairs in a round.
-  proved require has_one_job_each(loops)
+  proved require legs.all_distinct(leg => leg.counter)
   claim before Switches.connect(counter, pair) {
-    any legs in loops {
-      any leg in legs { leg.counter == counter and leg.pair == pair }
-    }
+    any leg in legs { leg.counter == counter and leg.pair == pair }
   }
 
-  claim before Switches.position(counter) { has_job(counter, loops) }
-  claim before Counters.measure(counter, _) { has_job(counter, loops) }
+  claim before Switches.position(counter) { has_job(counter, legs) }
+  claim before Counters.measure(counter, _) { has_job(counter, legs) }
 
-  claim result.size == loops.size
-  claim every i, trial in result { trial.round == round and trial.has_legs(loops[i]) }
-  claim every trial in result {
-    every each in trial.measurements { is_genuine(each, trial.gate, plan.settle) }
-  }
+  claim result.measurements.size == legs.size
+  claim every i, each in result.measurements { each.leg == legs[i] }
+  claim every each in result.measurements { is_genuine(each, result.gate, plan.settle) }
+  claim every each in result.measurements { each.is_corrected_by(0) }
 
-  claim every trial in result {
-    every each in trial.measurements { each.is_corrected_by(0) }
-  }
-
-  connections = tasks.map(loops, legs => connect_loop(plan, legs))
-  prove every i, legs in connections {
-    legs.size == loops[i].size and every j, each in legs { each.0 == loops[i][j] }
-  }
-
+  connections = connect_all(plan, legs)
   gate = next_gate(plan, timebase.now())
-  trials = tasks.map(connections, legs => Trial {
-    round,
-    gate,
-    measurements: measure_loop(plan, timebase, legs, gate),
-  })
+  measurements = measure_all(plan, timebase, connections, gate)
 
   // A round takes its time even if every call failed at once. Otherwise a brief outage could use up
   // every clock's repeats. The caller looks for a cancel.
   _ = timebase.sleep_until(gate.end)
-  trials
+  Round { gate, measurements }
 }
 
-fn connect_loop(plan: Plan, legs: [Leg]) -> List<(Leg, Bool)> {
+spec fn has_job(counter: Str, legs: [Leg]) -> Bool {
+  any leg in legs { leg.counter == counter }
+}
+
+// Returns each leg, and whether its switch connected.
+fn connect_all(plan: Plan, legs: [Leg]) -> List<(Leg, Bool)> {
   claim result.size == legs.size and every i, connection in result { connection.0 == legs[i] }
 
   tasks.map(legs, leg => connect(plan, leg))
@@ -108,7 +84,7 @@ fn connect(plan: Plan, leg: Leg) -> (Leg, Bool) {
   (leg, answer is :connected)
 }
 
-fn measure_loop(
+fn measure_all(
   plan: Plan,
   timebase: Timebase,
   legs: [(Leg, Bool)],
