@@ -5,8 +5,9 @@ import ./bench {
 import ./doubt { counters_in_doubt }
 import ./findings
 import ./helpers { plan_for, repeats_needed }
-import ./measurement { Interval }
+import ./measurement { Interval, Pair }
 import ./offsets { Offset, assess }
+import ./zeroing { Rules }
 
 // Clock Kn starts n ns ahead of the reference, and gains n ps each millisecond. So readings of
 // different intervals, or of the wrong pair, are far outside the tolerance.
