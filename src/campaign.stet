@@ -5,7 +5,7 @@ import ./loop_rounds { are_the_measured_trials, compare_clocks, measure_loops }
 import ./loops { Trial }
 import ./plan { Plan }
 import ./rounds { measure_at_once }
-import ./schedule { got_past, was_tried_enough }
+import ./schedule { was_tried_enough }
 import ./zeroing { Calibration }
 import ./zeroing_rounds { are_of_each_counter, has_failed, is_well_founded, zero_counters }
 
@@ -36,24 +36,10 @@ spec fn are_zeroed(trials: [Trial], calibrations: [Calibration]) -> Bool {
   }
 }
 
-spec fn gets_past_each(trials: [Trial], calibrations: [Calibration], plan: Plan) -> Bool {
-  plan.max_repeats < 3 or every counter: Text {
-    if two_others_passed(counter, calibrations) {
-      every clock in plan.clocks { got_past(clock, counter, trials, plan) }
-    }
-  }
-}
-
-spec fn two_others_passed(counter: Str, calibrations: [Calibration]) -> Bool {
-  any a in calibrations {
-    any b in calibrations {
-      a.status is :passed(_)
-        and b.status is :passed(_)
-        and a.counter != b.counter
-        and a.counter != counter
-        and b.counter != counter
-    }
-  }
+// The counters that loops may use. With zeroing, those are the ones that passed.
+spec fn usable_counters(plan: Plan, calibrations: [Calibration]) -> [Text] {
+  if plan.zeroing is none { return plan.counters }
+  calibrations.filter(each => each.status is :passed(_)).map(each => each.counter)
 }
 
 // If it's canceled, this returns what has been measured so far.
@@ -82,12 +68,10 @@ pub fn run(plan: Plan, timebase: Timebase) -> Campaign {
   claim before Counters.measure(counter, _) { not has_failed(counter) }
 
   // It doesn't finish while any one counter could be the reason that a clock has no good loop.
-  claim if result.ending is :finished and plan.zeroing is none {
-    every clock in plan.clocks { was_tried_enough(clock, result.trials, plan) }
+  claim if result.ending is :finished {
+    usable = usable_counters(plan, result.calibrations)
+    every clock in plan.clocks { was_tried_enough(clock, result.trials, usable, plan) }
   }
-
-  // With zeroing that goes for any counter, whether or not it passed, so long as two others did.
-  claim if result.ending is :finished { gets_past_each(result.trials, result.calibrations, plan) }
 
   started_at = Clock.now() - timebase.now()
   var calibrations = List<Calibration>(), trials = List<Trial>()
@@ -116,13 +100,19 @@ fn compare_on_passed_counters(
   timebase: Timebase,
   edit trials: List<Trial>,
 ) -> Bool {
-  proved require trials.is_empty() and are_of_each_counter(calibrations, plan)
+  proved require plan.zeroing is not none
+    and trials.is_empty()
+    and are_of_each_counter(calibrations, plan)
   claim are_the_measured_trials(trials, plan.settle) and are_zeroed(trials, calibrations)
-  claim if result { gets_past_each(trials, calibrations, plan) }
+  claim if result {
+    usable = usable_counters(plan, calibrations)
+    every clock in plan.clocks { was_tried_enough(clock, trials, usable, plan) }
+  }
 
   if calibrations.any(each => each.status is :unfinished) { return false }
   zeros = zeroing.zeros(calibrations)
   counters = plan.counters.filter(counter => zeros.has(counter))
+  prove every counter in usable_counters(plan, calibrations) { counters.has(counter) }
   if counters.is_empty() { return true }
   not tasks.is_canceled()
     and compare_clocks(Plan { ..plan, counters }, zeros, timebase, edit trials)

@@ -22,7 +22,7 @@ pub fn compare_clocks(
   claim before Switches.position(counter) { plan.counters.has(counter) }
   claim before Counters.measure(counter, _) { plan.counters.has(counter) }
   claim if result {
-    every clock in plan.clocks { was_tried_enough(clock, trials, plan) }
+    every clock in plan.clocks { was_tried_enough(clock, trials, plan.counters, plan) }
   }
 
   var schedule = Schedule(plan), round = 1

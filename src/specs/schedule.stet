@@ -32,7 +32,7 @@ pub spec fn Schedule.can_record(self, assignment: Assignment) -> Bool {
 
 // Whether the clock has had a good loop, or one alone with the reference that this counter had no
 // part in. A triangle that failed doesn't count, since its other clock may have been the cause.
-pub spec fn got_past(clock: Str, counter: Str, trials: [Trial], plan: Plan) -> Bool {
+spec fn got_past(clock: Str, counter: Str, trials: [Trial], plan: Plan) -> Bool {
   any trial in trials {
     trial.visits(clock)
       and (plan.verdict(trial) is :good(_)
@@ -41,13 +41,17 @@ pub spec fn got_past(clock: Str, counter: Str, trials: [Trial], plan: Plan) -> B
   }
 }
 
-// Rule 5: with enough counters and repeats, no one counter can cost a working clock its check. Two
-// are enough to get past a third that zeroing has left out.
-pub spec fn was_tried_enough(clock: Str, trials: [Trial], plan: Plan) -> Bool {
-  plan.counters.size < 2 or plan.max_repeats < promised_repeats or every counter: Text {
-    if plan.counters.size >= 3 or not plan.counters.has(counter) {
-      got_past(clock, counter, trials, plan)
-    }
+// Rule 5: with enough repeats, no one counter can cost a working clock its check, so long as two
+// others are usable. That one needn't be usable itself, since zeroing may have left it out.
+pub spec fn was_tried_enough(clock: Str, trials: [Trial], usable: [Text], plan: Plan) -> Bool {
+  plan.max_repeats < promised_repeats or every counter: Text {
+    if has_two_others(counter, usable) { got_past(clock, counter, trials, plan) }
+  }
+}
+
+spec fn has_two_others(counter: Str, counters: [Text]) -> Bool {
+  any a in counters {
+    any b in counters { a != b and a != counter and b != counter }
   }
 }
 
@@ -62,7 +66,7 @@ spec fn Schedule.holds(self, clock: Text, round: [Assignment]) -> Bool {
 }
 
 pub spec fn Schedule.accounts_for(self, clock: Text) -> Bool {
-  @is_queued(clock) or was_tried_enough(clock, @recorded, @plan)
+  @is_queued(clock) or was_tried_enough(clock, @recorded, @plan.counters, @plan)
 }
 
 // From its fourth repeat on, a clock takes no counter that's known to be faulty while two others
