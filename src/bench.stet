@@ -19,10 +19,10 @@ pub data CounterModel {
   noise_ps: Size = 0,
   fault: Fault? = none,
   step_ps: Int = 0,  // This is added to the bias once it has given `step_after` readings.
-  step_after: ReadingCount = 0,
+  step_after: ReadingsBeforeStep = 0,
 }
 
-pub type ReadingCount = Int where it >= 0, "can't be negative"
+pub type ReadingsBeforeStep = Int where it >= 0, "can't be negative"
 
 pub type Fault =
   | silent           // The counter never answers.

@@ -2,9 +2,9 @@
 import ./loops { Tolerance }
 import ./measurement { Interval, Measurement, Problem }
 
-pub data Rules { readings: ReadingCount, max_spread_ps: Tolerance, max_delay_ps: Tolerance }
+pub data Rules { readings: ReadingsWanted, max_spread_ps: Tolerance, max_delay_ps: Tolerance }
 
-pub type ReadingCount = Int where it >= 1
+pub type ReadingsWanted = Int where it >= 1
 
 // The mean of a counter's readings, and the largest minus the smallest.
 pub data Zero { zero_ps: Int, spread_ps: i128 }
