@@ -3,29 +3,54 @@ import ./findings
 import ./helpers { plan_for, reading, repeats_needed, trial }
 import ./measurement { Measurement, Outcome }
 
-// Plays a schedule to its end, and describes each round. The biased counters only read true in
-// `sound_rounds`.
-fn rounds(plan: Plan, biased: [Str] = [], sound_rounds: [Int] = []) -> List<Text> {
-  var schedule = Schedule(plan), described = List<Text>()
-  loop {
-    round = schedule.next_round()
-    if round.is_empty() { return described }
-    described.push(
-      round.map(each => "{each.job.clocks.join(" ")} on {each.team.join(" ")}").join(", ")
-    )
-    for assignment in round {
-      readings = assignment.legs("REF").map(leg => {
-        reading(
-          leg.counter,
-          leg.pair.from,
-          leg.pair.to,
-          if biased.has(leg.counter) and not sound_rounds.has(described.size) { 99 } else { 0 },
-        )
-      })
+data Played { assignment: Assignment, trial: Trial }
 
-      schedule.record(assignment, trial(readings, round: described.size))
-    }
+// Plays a schedule to its end, and returns each round's loops. `outcome` says what comes of a leg
+// in the round of that number.
+fn play(plan: Plan, outcome: fn(Size, Leg) -> Outcome) -> List<List<Played>> {
+  var schedule = Schedule(plan), played = List<List<Played>>()
+  for round in 1..=(1 + plan.max_repeats) * plan.clocks.size {
+    assignments = schedule.next_round()
+    if assignments.is_empty() { break }
+    loops = assignments.map(assignment => {
+      measurements =
+        assignment.legs("REF").map(leg => Measurement { leg, outcome: outcome(round, leg) })
+      Played { assignment, trial: Trial { ..trial([], round), measurements } }
+    })
+
+    for each in loops { schedule.record(each.assignment, each.trial) }
+    played.push(loops)
   }
+
+  expect schedule.next_round().is_empty()
+  played
+}
+
+type Behavior = sound | biased | late | silent | no_signal
+
+fn outcome_of(behavior: Behavior, leg: Leg) -> Outcome {
+  Leg { counter, pair } = leg
+  match behavior {
+    :sound => :usable(reading(counter, pair.from, pair.to, 0))
+    :biased => :usable(reading(counter, pair.from, pair.to, 11))
+    :late => :usable(reading(counter, pair.from, pair.to, 0, start: 5s))
+    :silent => :lost(:counter_failed)
+    :no_signal => :lost(:no_signal)
+  }
+}
+
+// Describes each round. The biased counters only read true in `sound_rounds`.
+fn rounds(plan: Plan, biased: [Str] = [], sound_rounds: [Int] = []) -> List<Text> {
+  played = play(plan, (round, leg) => {
+    is_biased = biased.has(leg.counter) and not sound_rounds.has(round)
+    outcome_of(if is_biased { :biased } else { :sound }, leg)
+  })
+
+  played.map(loops => loops.map(each => describe(each.assignment)).join(", "))
+}
+
+fn describe(assignment: Assignment) -> Text {
+  "{assignment.job.clocks.join(" ")} on {assignment.team.join(" ")}"
 }
 
 test "a round holds as many loops as the counters allow" {
@@ -98,86 +123,57 @@ test "a fault that comes and goes, and so puts the blame on sound counters, take
     == rounds(Plan { ..plan, max_repeats: 99 }, ["c1"], sound_rounds)
 }
 
-type Behavior = sound | biased | late | silent | no_signal
+// What a counter does from round to round, over and over.
 type Cycle = List<Behavior> where it.size > 0
-type ClockCount = Int where 1 <= it <= 40
+type UpTo40Clocks = Int where 1 <= it <= 40
 type CounterCount = Int where 3 <= it <= 7
 
-fn outcome_in(round: Size, cycle: Cycle, leg: Leg) -> Outcome {
-  Leg { counter, pair } = leg
-  match cycle[round % cycle.size] {
-    :sound => :usable(reading(counter, pair.from, pair.to, 0))
-    :biased => :usable(reading(counter, pair.from, pair.to, 11))
-    :late => :usable(reading(counter, pair.from, pair.to, 0, start: 5s))
-    :silent => :lost(:counter_failed)
-    :no_signal => :lost(:no_signal)
-  }
-}
-
 test "whatever one counter does from round to round, three repeats check every working clock" (
-  clock_count: ClockCount,
+  clock_count: UpTo40Clocks,
   counter_count: CounterCount,
   cycle: Cycle,
-  dead_numbers: List<ClockCount>,
+  dead_numbers: List<UpTo40Clocks>,
 ) {
   dead = dead_numbers.map(n => "K{n}")
   plan = Plan { ..plan_for(clock_count, counter_count), max_repeats: 3 }
   faulty = plan.counters[Sim.below(counter_count)]
-  var schedule = Schedule(plan), trials = List<Trial>()
-  for round in 1..=4 * clock_count {
-    for assignment in schedule.next_round() {
-      legs = assignment.legs("REF")
-      var played =
-        trial(legs.map(leg => reading(leg.counter, leg.pair.from, leg.pair.to, 0)), round)
-      if assignment.team.find(faulty) is some(at) {
-        played.measurements[at].outcome = outcome_in(round, cycle, legs[at])
-      }
+  played = play(plan, (round, leg) => {
+    if dead.has(leg.pair.from) or dead.has(leg.pair.to) { return :lost(:no_signal) }
+    outcome_of(if leg.counter == faulty { cycle[round % cycle.size] } else { :sound }, leg)
+  })
 
-      for at, leg in legs {
-        if dead.has(leg.pair.from) or dead.has(leg.pair.to) {
-          played.measurements[at].outcome = :lost(:no_signal)
-        }
-      }
-
-      schedule.record(assignment, played)
-      trials.push(played)
-    }
-  }
-
-  expect schedule.next_round().is_empty()
+  trials = played.flat_map(loops => loops.map(each => each.trial))
   for finding in findings.of_clocks(plan, trials) {
     expect (finding.offset is :cross_checked(_, _)) == not dead.has(finding.clock)
   }
 }
 
-type Rack = List<Cycle> where 2 <= it.size <= 6
-type FewClocks = Int where 1 <= it <= 12
+type Cycles = List<Cycle> where 2 <= it.size <= 6
+type UpTo12Clocks = Int where 1 <= it <= 12
 
 fn has_pair(teams: [Team], a: Str, b: Str) -> Bool {
   teams.any(team => team.size == 2 and team.has(a) and team.has(b))
 }
 
-// Measures the loop on counters c1, c2, …, each of which follows its cycle in the rack.
-fn play(assignment: Assignment, rack: Rack, round: Size) -> Trial {
-  measurements = assignment.legs("REF").map(leg => {
-    number = leg.counter.trim_prefix("c").to_int() else panic("not a counter of plan_for")
-    Measurement { leg, outcome: outcome_in(round, rack[number - 1], leg) }
+// Plays the schedule on counters c1, c2, …, each of which follows its own cycle.
+fn play_cycles(plan: Plan, cycles: Cycles) -> List<List<Played>> {
+  play(plan, (round, leg) => {
+    cycle = cycles[plan.counters.find(leg.counter) else panic("not a counter of the plan")]
+    outcome_of(cycle[round % cycle.size], leg)
   })
-
-  Trial { ..trial([], round), measurements }
 }
 
 test "from the fourth repeat on, a clock goes through the pairs that aren't known to be faulty" (
-  clock_count: FewClocks,
-  rack: Rack,
+  clock_count: UpTo12Clocks,
+  cycles: Cycles,
 ) {
-  plan = Plan { ..plan_for(clock_count, rack.size), max_repeats: 9 }
-  var schedule = Schedule(plan), suspects = Suspects(), tried = Map<Text, List<Team>>()
-  for round in 1..=10 * clock_count {
+  plan = Plan { ..plan_for(clock_count, cycles.size), max_repeats: 9 }
+  var suspects = Suspects(), tried = Map<Text, List<Team>>()
+  for loops in play_cycles(plan, cycles) {
     others = plan.counters.filter(counter => not suspects.has_culprit([counter]))
-    for assignment in schedule.next_round() {
-      team = assignment.team
-      for clock in assignment.job.clocks {
+    for played in loops {
+      team = played.assignment.team
+      for clock in played.assignment.job.clocks {
         edit earlier = tried.get_or_insert(clock, [])
         if earlier.size >= 4 and others.size >= 2 {
           expect team.size == 2 and team.all(counter => others.has(counter))
@@ -188,13 +184,9 @@ test "from the fourth repeat on, a clock goes through the pairs that aren't know
         earlier.push(team)
       }
 
-      played = play(assignment, rack, round)
-      schedule.record(assignment, played)
-      suspects.record(played, plan.verdict(played))
+      suspects.record(played.trial, plan.verdict(played.trial))
     }
   }
-
-  expect schedule.next_round().is_empty()
 }
 
 // How much there is against giving the counter to a clock that has failed on these teams, in the
@@ -210,17 +202,17 @@ fn objections(standing: Standing, failed: [Team]) -> (Bool, Bool, Int, Bool) {
 }
 
 test "however old the suspicions are, no repeat passes over a counter that suits it better" (
-  clock_count: ClockCount,
-  rack: Rack,
+  clock_count: UpTo40Clocks,
+  cycles: Cycles,
 ) {
-  plan = plan_for(clock_count, rack.size)
+  plan = plan_for(clock_count, cycles.size)
 
   // Every loop is recorded in `timeless` as if it were in round 1, so no suspicion there can age.
-  var schedule = Schedule(plan), timeless = Suspects()
-  for round in 1..=6 * clock_count {
+  var timeless = Suspects()
+  for loops in play_cycles(plan, cycles) {
     standings = timeless.standings(plan.counters)
-    for assignment in schedule.next_round() {
-      (team, failed) = (assignment.team, assignment.job.failed_teams)
+    for played in loops {
+      (team, failed) = (played.assignment.team, played.assignment.job.failed_teams)
       shuns_faulty = failed.size >= 4 and standings.count(each => not each.is_faulty) >= 2
       for taken in standings.filter(each => team.has(each.counter) and not failed.is_empty()) {
         expect not (shuns_faulty and taken.is_faulty)
@@ -233,29 +225,23 @@ test "however old the suspicions are, no repeat passes over a counter that suits
         }
       }
 
-      played = play(assignment, rack, round)
-      schedule.record(assignment, played)
-      timeless.record(Trial { ..played, round: 1 }, plan.verdict(played))
+      timeless.record(Trial { ..played.trial, round: 1 }, plan.verdict(played.trial))
     }
   }
-
-  expect schedule.next_round().is_empty()
 }
 
 test "whatever the counters do, no round that leaves a clock untried has a repeat" (
-  clock_count: ClockCount,
-  rack: Rack,
+  clock_count: UpTo40Clocks,
+  cycles: Cycles,
 ) {
-  plan = plan_for(clock_count, rack.size)
-  var schedule = Schedule(plan), tried = Set<Text>()
-  for round in 1..=clock_count {
+  plan = plan_for(clock_count, cycles.size)
+  var tried = Set<Text>()
+  for loops in play_cycles(plan, cycles).first_items(clock_count) {
     var has_repeat = false
-    for assignment in schedule.next_round() {
-      for clock in assignment.job.clocks {
+    for played in loops {
+      for clock in played.assignment.job.clocks {
         if not tried.add(clock) { has_repeat = true }
       }
-
-      schedule.record(assignment, play(assignment, rack, round))
     }
 
     expect not has_repeat or tried.size == clock_count
