@@ -2,6 +2,7 @@
 // the bench file gives them.
 import json { Json }
 import tasks
+import ./campaign { Campaign }
 import ./instruments { Counters, Switches, Timebase }
 import ./measurement { Interval, Pair, Position, Sample }
 import ./plan { Plan }
@@ -32,6 +33,15 @@ pub type Fault =
 
 pub Bench is Json
 
+pub fn run_on_stand_ins(plan: Plan, bench: Bench) -> Campaign {
+  timebase = Timebase.start()
+  with Contacts = Relays {}, Tallies = Tally {} {
+    with Switches, Counters = StandIns { bench, timebase, settle: plan.settle } {
+      campaign.run(plan, timebase)
+    }
+  }
+}
+
 // Returns a name that the plan doesn't have, which is likely to be misspelled.
 pub fn Bench.unknown_name(self, plan: Plan) -> Text? {
   known_clocks = Set.of(plan.clocks + [plan.reference])
@@ -51,24 +61,24 @@ fn ClockModel.phase_ps(self, time: Duration) -> i128 {
 }
 
 // Where each switch stands. The stand-ins wait, so they can't hold this shared state themselves.
-pub shared port Contacts = Relays { set, get }
+shared port Contacts = Relays { set, get }
 
-pub data Relays { positions: Map<Text, Position> = Map() }
+data Relays { positions: Map<Text, Position> = Map() }
 
 fn Relays.set(edit self, counter: Str, take position: Position) { @positions[counter] = position }
 
 fn Relays.get(self, counter: Str) -> Position? { @positions.get(counter) }
 
 // How many readings each counter has given. The count stops at the counter's step.
-pub shared port Tallies = Tally { given, set_given }
+shared port Tallies = Tally { given, set_given }
 
-pub data Tally { by_counter: Map<Text, Int> = Map() }
+data Tally { by_counter: Map<Text, Int> = Map() }
 
 fn Tally.given(self, counter: Str) -> Int { @by_counter.get(counter) else 0 }
 
 fn Tally.set_given(edit self, counter: Str, count: Int) { @by_counter[counter] = count }
 
-pub data StandIns { bench: read Bench, timebase: Timebase, settle: Duration }
+data StandIns { bench: read Bench, timebase: Timebase, settle: Duration }
 
 fn StandIns.clock(self, name: Str) -> ClockModel { @bench.clocks.get(name) else ClockModel {} }
 
@@ -76,7 +86,7 @@ fn StandIns.counter(self, name: Str) -> CounterModel {
   @bench.counters.get(name) else CounterModel {}
 }
 
-pub StandIns is Switches {
+StandIns is Switches {
   fn connect(self, counter: Str, pair: Pair) -> Switches.connect {
     if @counter(counter).fault is some(:jammed_switch) { return :jammed }
     Contacts.set(counter, Position { pair, moved_at: @timebase.now() })
@@ -88,7 +98,7 @@ pub StandIns is Switches {
   }
 }
 
-pub StandIns is Counters {
+StandIns is Counters {
   fn measure(self, counter: Str, gate: Interval) -> Counters.measure {
     model = @counter(counter)
     if model.fault is some(:silent) {

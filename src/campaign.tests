@@ -1,10 +1,8 @@
 import sim
-import ./bench {
-  Bench, ClockModel, Contacts, CounterModel, Fault, Relays, StandIns, Tallies, Tally,
-}
+import ./bench { Bench, ClockModel, CounterModel, Fault, run_on_stand_ins }
 import ./doubt { counters_in_doubt }
 import ./findings
-import ./helpers { plan_for, repeats_needed }
+import ./helpers { UpTo40Clocks, plan_for, repeats_needed }
 import ./measurement { Interval, Pair }
 import ./offsets { Offset, assess }
 import ./zeroing { Rules }
@@ -26,15 +24,6 @@ fn true_offset(clock: Str, interval: Interval) -> Int {
   1000 * n + n * (interval.start + interval.end).micros() / 2000
 }
 
-fn run_on(plan: Plan, bench: Bench) -> Campaign {
-  timebase = Timebase.start()
-  with Contacts = Relays {}, Tallies = Tally {} {
-    with Switches, Counters = StandIns { bench, timebase, settle: plan.settle } {
-      run(plan, timebase)
-    }
-  }
-}
-
 fn Campaign.offset(self, plan: Plan, clock: Str) -> Offset {
   own = @trials.filter(trial => trial.measurements.any(each => each.leg.pair.to == clock))
   in_doubt = counters_in_doubt(@trials, plan)
@@ -49,7 +38,7 @@ fn Campaign.has_true_offset(self, plan: Plan, clock: Str) -> Bool {
 test "all the counters measure at once, as soon as the switches have settled" {
   sim.set_max_delay(0ms)
   plan = plan_for(8, 6)
-  campaign = run_on(plan, bench_for(plan))
+  campaign = run_on_stand_ins(plan, bench_for(plan))
   expect campaign.ending == :finished and campaign.elapsed == 24s
   expect campaign.trials.map(trial => trial.gate.start) == [2s, 2s, 14s, 14s]
   expect plan.clocks.all(clock => campaign.has_true_offset(plan, clock))
@@ -59,7 +48,8 @@ test "one faulty counter among three or more costs no clock" {
   plan = plan_for(each(1, 2, 7), each(3..=7))
   fault: Fault? = each(none, :silent, :late, :jammed_switch, :bouncing_switch)
   faulty = plan.counters[each(0..plan.counters.size)]
-  campaign = run_on(plan, bench_for(plan, [(faulty, CounterModel { bias_ps: 11, fault })]))
+  campaign =
+    run_on_stand_ins(plan, bench_for(plan, [(faulty, CounterModel { bias_ps: 11, fault })]))
   expect plan.clocks.all(clock => campaign.has_true_offset(plan, clock))
 }
 
@@ -77,7 +67,8 @@ test "a steady fault costs no clock with just the repeats needed, even once its 
 
   fault: Fault? = each(none, :silent, :late, :jammed_switch, :bouncing_switch)
   faulty = plan.counters[each(0..counter_count)]
-  campaign = run_on(plan, bench_for(plan, [(faulty, CounterModel { bias_ps: 11, fault })]))
+  campaign =
+    run_on_stand_ins(plan, bench_for(plan, [(faulty, CounterModel { bias_ps: 11, fault })]))
   expect plan.clocks.all(clock => campaign.has_true_offset(plan, clock))
   if clock_count == 71 { expect campaign.trials.any(trial => trial.round > 12) }
 }
@@ -85,10 +76,9 @@ test "a steady fault costs no clock with just the repeats needed, even once its 
 // With a tolerance of 10 ps, any two of these make a good loop, but three may not.
 type SmallBias = Int where -5 <= it <= 5
 type SoundBiases = List<SmallBias> where 2 <= it.size <= 6
-type ManyClocks = Int where 1 <= it <= 40
 
 test "one or two repeats are enough if all the other counters' loops are good, and otherwise three" (
-  clock_count: ManyClocks,
+  clock_count: UpTo40Clocks,
   biases_ps: SoundBiases,
   fault: Fault?,
 ) {
@@ -104,7 +94,7 @@ test "one or two repeats are enough if all the other counters' loops are good, a
   var models = biases_ps.map(bias_ps => CounterModel { bias_ps })
   models.insert(Sim.below(counter_count), CounterModel { bias_ps: 21, fault })
   counters = List.filled_by(counter_count, i => (plan.counters[i], models[i]))
-  campaign = run_on(plan, bench_for(plan, counters))
+  campaign = run_on_stand_ins(plan, bench_for(plan, counters))
   for clock in plan.clocks {
     expect campaign.offset(plan, clock) is :cross_checked(route, _)
       and (route.offset_ps() - true_offset(clock, route.interval())).abs() <= 5
@@ -114,7 +104,7 @@ test "one or two repeats are enough if all the other counters' loops are good, a
 test "with too few repeats, a biased counter can cost a clock, but gives no wrong offset" {
   (clock_count, counter_count, max_repeats) = each((2, 3, 1), (2, 4, 1), (1, 5, 0))
   plan = Plan { ..plan_for(clock_count, counter_count), max_repeats }
-  campaign = run_on(plan, bench_for(plan, [("c1", CounterModel { bias_ps: 11 })]))
+  campaign = run_on_stand_ins(plan, bench_for(plan, [("c1", CounterModel { bias_ps: 11 })]))
   lost = plan.clocks.filter(clock => not campaign.has_true_offset(plan, clock))
   expect not lost.is_empty()
   expect lost.all(clock => campaign.offset(plan, clock) is :unavailable(:routes_disagree))
@@ -122,7 +112,7 @@ test "with too few repeats, a biased counter can cost a clock, but gives no wron
 
 test "a repeat doesn't go back to a biased counter that first tries have forgotten" {
   plan = Plan { ..plan_for(31, 3), max_repeats: 2 }
-  campaign = run_on(plan, bench_for(plan, [("c1", CounterModel { bias_ps: 11 })]))
+  campaign = run_on_stand_ins(plan, bench_for(plan, [("c1", CounterModel { bias_ps: 11 })]))
   expect plan.clocks.all(clock => campaign.has_true_offset(plan, clock))
 }
 
@@ -130,7 +120,7 @@ test "a dead clock is unavailable, and the clock that shared its loop is still c
   plan = plan_for(2, 3)
   var bench = bench_for(plan)
   bench.clocks["K1"] = ClockModel { is_dead: true }
-  campaign = run_on(plan, bench)
+  campaign = run_on_stand_ins(plan, bench)
   expect campaign.offset(plan, "K1") is :unavailable(:no_usable_route)
   expect campaign.has_true_offset(plan, "K2") and campaign.ending == :finished
 }
@@ -141,13 +131,13 @@ test "a loop that a dead clock spoiled doesn't count as a try without the faulty
 
   // The dead clocks' repeats hold up K13's for so long that c1's suspicion is old at each one.
   for n in [1, 2, 3, 4, 6, 7, 8, 9, 10, 14] { bench.clocks["K{n}"] = ClockModel { is_dead: true } }
-  expect run_on(plan, bench).has_true_offset(plan, "K13")
+  expect run_on_stand_ins(plan, bench).has_true_offset(plan, "K13")
 }
 
 test "a round isn't begun unless it can end before the deadline" {
   sim.set_max_delay(0ms)
   plan = Plan { ..plan_for(4, 3), deadline: 23s }
-  campaign = run_on(plan, bench_for(plan))
+  campaign = run_on_stand_ins(plan, bench_for(plan))
   expect campaign.ending == :deadline and campaign.elapsed == 12s
   expect campaign.has_true_offset(plan, "K2")
   expect campaign.offset(plan, "K3") is :unavailable(:not_reached)
@@ -156,7 +146,7 @@ test "a round isn't begun unless it can end before the deadline" {
 test "a silent counter can't hold the campaign past its deadline, or lose the other readings" {
   sim.set_max_delay(0ms)
   plan = Plan { ..plan_for(1, 2), deadline: 20s, timeout: 1h }
-  campaign = run_on(plan, bench_for(plan, [("c2", CounterModel { fault: :silent })]))
+  campaign = run_on_stand_ins(plan, bench_for(plan, [("c2", CounterModel { fault: :silent })]))
   expect campaign.ending == :deadline and campaign.elapsed == 20s
   expect campaign.trials[0].measurements[1].outcome is :lost(:interrupted)
   expect campaign.offset(plan, "K1") is :unchecked(_)
@@ -165,7 +155,7 @@ test "a silent counter can't hold the campaign past its deadline, or lose the ot
 test "a sound counter isn't given up on before its gate has closed, however short the timeout" {
   sim.set_max_delay(0ms)
   plan = Plan { ..plan_for(4, 3), settle: 200.1ms, timeout: 500us }
-  campaign = run_on(plan, bench_for(plan))
+  campaign = run_on_stand_ins(plan, bench_for(plan))
   expect campaign.trials.map(trial => trial.readings().size) == [3, 3]
 }
 
@@ -183,13 +173,13 @@ test "a late counter's answer is kept exactly when it comes within the timeout" 
   lateness = lateness_ms * 1ms
   timeout = each(lateness + spare_us * 1us, lateness - 1us)
   plan = Plan { ..plan_for(1, 1), settle: settle_us * 1us, gate: lateness * 2, timeout }
-  campaign = run_on(plan, bench_for(plan, [("c1", CounterModel { fault: :late })]))
+  campaign = run_on_stand_ins(plan, bench_for(plan, [("c1", CounterModel { fault: :late })]))
   expect (campaign.trials[0].measurements[0].outcome is :usable(_)) == (lateness < timeout)
 }
 
 test "whichever calls are lost or late, every reading that's used is true, and it ends on time" {
   plan = Plan { ..plan_for(4, 5), deadline: 1m }
-  campaign = simulate(() => run_on(plan, bench_for(plan)))
+  campaign = simulate(() => run_on_stand_ins(plan, bench_for(plan)))
   for trial in campaign.trials {
     for reading in trial.readings() {
       (pair, interval) = (reading.leg.pair, reading.interval)
@@ -203,7 +193,9 @@ test "whichever calls are lost or late, every reading that's used is true, and i
 
 test "whichever calls are lost or late, no counter is asked for two gates that overlap" {
   plan = Plan { ..plan_for(4, 5), deadline: 1m }
-  _ = simulate(() => run_on(plan, bench_for(plan, [("c2", CounterModel { bias_ps: 11 })])))
+  _ = simulate(() => run_on_stand_ins(plan, bench_for(plan, [
+    ("c2", CounterModel { bias_ps: 11 }),
+  ])))
   var free_at = Map<Text, Duration>()
   for call in Counters.measure.calls {
     expect call.args.gate.start >= (free_at.get(call.args.counter) else 0s)
@@ -211,12 +203,12 @@ test "whichever calls are lost or late, no counter is asked for two gates that o
   }
 }
 
-type ClockCount = Int where 1 <= it <= 9
+type UpTo9Clocks = Int where 1 <= it <= 9
 type Health = sound | biased | broken(Fault)
 type Rack = List<Health> where 1 <= it.size <= 7
 
 test "with any mix of faults, two sound counters and enough repeats check every clock" (
-  clock_count: ClockCount,
+  clock_count: UpTo9Clocks,
   rack: Rack,
 ) {
   // Seven counters make 21 teams of two.
@@ -232,7 +224,7 @@ test "with any mix of faults, two sound counters and enough repeats check every 
       },
     ),
   )
-  campaign = run_on(plan, bench_for(plan, models))
+  campaign = run_on_stand_ins(plan, bench_for(plan, models))
   expect campaign.ending == :finished
 
   for clock in plan.clocks {
@@ -253,7 +245,7 @@ test "switches that fail at once don't use up the repeats in an instant" {
   sim.set_max_delay(0ms)
   plan = plan_for(1, 2)
   jammed = CounterModel { fault: :jammed_switch }
-  campaign = run_on(plan, bench_for(plan, [("c1", jammed), ("c2", jammed)]))
+  campaign = run_on_stand_ins(plan, bench_for(plan, [("c1", jammed), ("c2", jammed)]))
   expect campaign.trials.map(trial => trial.gate.start) == [2s, 14s, 26s, 38s, 50s, 62s]
 }
 
@@ -261,7 +253,7 @@ test "switches that fail at once don't use up the repeats in an instant" {
 fn teams_tried(c4: CounterModel) -> List<Text> {
   plan = Plan { ..plan_for(1, 4), max_repeats: 6 }
   (c1, c3) = (CounterModel { bias_ps: 11 }, CounterModel { fault: :jammed_switch })
-  campaign = run_on(plan, bench_for(plan, [("c1", c1), ("c3", c3), ("c4", c4)]))
+  campaign = run_on_stand_ins(plan, bench_for(plan, [("c1", c1), ("c3", c3), ("c4", c4)]))
   campaign.trials.map(trial => trial.measurements.map(each => each.leg.counter).join(" "))
 }
 
@@ -297,7 +289,7 @@ test "all the counters are zeroed at once, and the loops then begin at round 1" 
   sim.set_max_delay(0ms)
   plan = zeroed_plan(2, 3)
   (c1, c3) = (CounterModel { bias_ps: 350 }, CounterModel { bias_ps: -460 })
-  campaign = run_on(plan, bench_for(plan, [("c1", c1), ("c3", c3)]))
+  campaign = run_on_stand_ins(plan, bench_for(plan, [("c1", c1), ("c3", c3)]))
   expect campaign.zeroing_summary() == ["350 after 2", "0 after 2", "-460 after 2"]
   expect Counters.measure.calls.map(call => call.args.gate.start)
     == [2s, 2s, 2s, 14s, 14s, 14s, 26s, 26s, 26s]
@@ -310,7 +302,7 @@ test "only the counter that missed is in the extra round" {
   sim.set_max_delay(0ms)
   plan = zeroed_plan(1, 2)
   Counters.measure.answer_next(:out_of_range)
-  campaign = run_on(plan, bench_for(plan))
+  campaign = run_on_stand_ins(plan, bench_for(plan))
   expect campaign.zeroing_summary() == ["0 after 3", "0 after 2"]
   expect campaign.trials[0].gate.start == 38s and campaign.has_true_offset(plan, "K1")
 }
@@ -318,7 +310,7 @@ test "only the counter that missed is in the extra round" {
 test "the deadline leaves counters unfinished, and an attempt that it cuts off isn't a miss" {
   sim.set_max_delay(0ms)
   plan = Plan { ..zeroed_plan(1, 2), timeout: 10s, deadline: 40s }
-  campaign = run_on(plan, bench_for(plan, [("c1", CounterModel { fault: :silent })]))
+  campaign = run_on_stand_ins(plan, bench_for(plan, [("c1", CounterModel { fault: :silent })]))
   expect campaign.zeroing_summary() == ["unfinished after 2", "0 after 2"]
   expect campaign.calibrations[0].attempts[1].outcome is :lost(:interrupted)
   expect campaign.ending == :deadline and campaign.elapsed == 40s and campaign.trials.is_empty()
@@ -329,7 +321,7 @@ test "a round of zeroing isn't begun unless it can end before the deadline" {
   (deadline, summary) =
     each((12s, "unfinished after 0"), (24s, "unfinished after 1"), (36s, "0 after 2"))
   plan = Plan { ..zeroed_plan(1, 1), deadline }
-  campaign = run_on(plan, bench_for(plan))
+  campaign = run_on_stand_ins(plan, bench_for(plan))
   expect campaign.zeroing_summary() == [summary] and campaign.trials.is_empty()
   expect campaign.ending == :deadline and campaign.elapsed == deadline - 12s
 }
@@ -360,7 +352,7 @@ test "one faulty counter costs no clock, whether or not zeroing catches it" {
   for i, counter in plan.counters { bench.counters[counter] = CounterModel { bias_ps: 100 * i } }
   faulty = each(0..counter_count)
   bench.counters[plan.counters[faulty]] = model
-  campaign = run_on(plan, bench)
+  campaign = run_on_stand_ins(plan, bench)
   expect (campaign.calibrations[faulty].status is :passed(_)) == (model.step_after >= 2)
   expect plan.clocks.all(clock => campaign.has_true_offset(plan, clock))
 }
@@ -377,7 +369,7 @@ type FaultNumber = Int where 0 <= it < 8
 type FaultyRack = List<FaultNumber?> where 1 <= it.size <= 7
 
 test "the campaign runs as if the plan listed only the counters that passed, with no delays" (
-  clock_count: ClockCount,
+  clock_count: UpTo9Clocks,
   rack: FaultyRack,
 ) {
   plan = zeroed_plan(clock_count, rack.size)
@@ -398,13 +390,13 @@ test "the campaign runs as if the plan listed only the counters that passed, wit
     }
   }
 
-  campaign = run_on(plan, bench)
+  campaign = run_on_stand_ins(plan, bench)
   expect campaign.ending == :finished
   expect campaign.loop_summary()
     == if passed.counters.is_empty() {
       []
     } else {
-      run_on(Plan { ..plan, counters: passed.counters.keys(), zeroing: none }, passed)
+      run_on_stand_ins(Plan { ..plan, counters: passed.counters.keys(), zeroing: none }, passed)
         .loop_summary()
     }
 }
@@ -413,7 +405,7 @@ test "whichever calls are lost or late, readings are corrected, and failed count
   plan = Plan { ..zeroed_plan(3, 4), deadline: 2m }
   var bench = bench_for(plan)
   for i, counter in plan.counters { bench.counters[counter] = CounterModel { bias_ps: 400 * i } }
-  campaign = simulate(() => run_on(plan, bench))
+  campaign = simulate(() => run_on_stand_ins(plan, bench))
   for trial in campaign.trials {
     for reading in trial.readings() {
       (pair, interval) = (reading.leg.pair, reading.interval)
@@ -447,7 +439,7 @@ test "a cancel in the last round of zeroing begins no loop, but can't unfinish a
   bench = bench_for(plan, [("c1", CounterModel { fault: :jammed_switch }), ("c2", c2)])
 
   // The second round lasts from 12 s to 24 s, but its switches have failed at once.
-  campaign = tasks.limit_waits(15s, () => run_on(plan, bench))
+  campaign = tasks.limit_waits(15s, () => run_on_stand_ins(plan, bench))
   expect campaign.calibrations.all(calibration => calibration.status is not :unfinished)
   expect campaign.trials.is_empty() and campaign.ending == ending and campaign.elapsed == 15s
 }
@@ -457,7 +449,7 @@ type Steps = List<(Step, Bool)> where 2 <= it.size <= 5
 type Step = Int where -2 <= it <= 2
 
 test "last_resort changes nothing that's measured, and no clock whose routes don't disagree" (
-  clock_count: ClockCount,
+  clock_count: UpTo9Clocks,
   steps: Steps,
   has_dead_clock: Bool,
 ) {
@@ -476,7 +468,7 @@ test "last_resort changes nothing that's measured, and no clock whose routes don
     bench.clocks["K{clock_count}"] = ClockModel { is_dead: true }
   }
 
-  (before, after) = (run_on(plain, bench), run_on(asking, bench))
+  (before, after) = (run_on_stand_ins(plain, bench), run_on_stand_ins(asking, bench))
   expect Campaign { ..after, started_at: before.started_at } == before
 
   usual = findings.of_clocks(plain, before.trials)

@@ -1,7 +1,9 @@
 // Values that several modules' tests build.
 import ./campaign { Campaign }
 import ./loops { Trial }
-import ./measurement { Interval, Leg, Measurement, Outcome, Pair, Position, Reading, Sample, admit }
+import ./measurement {
+  Interval, Leg, Measurement, Outcome, Pair, Position, Problem, Reading, Sample, admit,
+}
 import ./plan { Plan }
 import ./zeroing { Calibration, Rules, zeros }
 
@@ -31,6 +33,8 @@ pub fn trial(readings: [Reading], round: Size = 1) -> Trial {
 pub fn loop_of_z(first: Str, second: Str, sum_ps: Int, second_start: Duration = 1s) -> Trial {
   trial([reading(first, "REF", "Z", sum_ps), reading(second, "Z", "REF", 0, start: second_start)])
 }
+
+pub type UpTo40Clocks = Int where 1 <= it <= 40
 
 pub fn numbered_clocks(count: Size) -> List<Text> { List.filled_by(count, i => "K{i + 1}") }
 
@@ -74,13 +78,20 @@ pub fn mixed_campaign() -> Campaign {
 
 pub const two_readings = Rules { readings: 2, max_spread_ps: 5, max_delay_ps: 12 }
 
-// A counter's zeroing by those rules, whose gates are the interval that `reading` covers by
-// default.
-pub fn calibration(counter: Str, outcomes: [Outcome]) -> Calibration {
+// What comes of one attempt at zeroing. A late one misses its gate by just a microsecond.
+pub type Attempt = reads(Int) | late | lost(Problem)
+
+pub fn calibration(counter: Str, attempts: [Attempt], rules: Rules = two_readings) -> Calibration {
   leg = Leg { counter, pair: Pair { from: "REF", to: "REF" } }
   var made = Calibration { counter }
-  for outcome in outcomes {
-    made.record(Measurement { leg, outcome }, Interval { start: 1s, end: 2s }, two_readings)
+  for attempt in attempts {
+    outcome: Outcome = match attempt {
+      :reads(ps) => :usable(reading(counter, "REF", "REF", ps))
+      :late => :usable(reading(counter, "REF", "REF", 0, start: 1s + 1us))
+      :lost(problem) => :lost(problem)
+    }
+
+    made.record(Measurement { leg, outcome }, Interval { start: 1s, end: 2s }, rules)
   }
 
   made
@@ -88,13 +99,12 @@ pub fn calibration(counter: Str, outcomes: [Outcome]) -> Calibration {
 
 // A campaign whose counters have each status and each kind of failure, and its plan.
 pub fn zeroed_campaign() -> (Plan, Campaign) {
-  late = Outcome.usable(reading("c3", "REF", "REF", 0, start: 5s))
   calibrations: List<Calibration> = [
-    calibration("c1", own_readings("c1", [10, 15])),
-    calibration("c2", [Outcome.lost(:no_signal)] + own_readings("c2", [-3, -3])),
-    calibration("c3", [:lost(:settling), late]),
-    calibration("c4", own_readings("c4", [20, 26])),
-    calibration("c5", own_readings("c5", [-13, -13])),
+    calibration("c1", [:reads(10), :reads(15)]),
+    calibration("c2", [:lost(:no_signal), :reads(-3), :reads(-3)]),
+    calibration("c3", [:lost(:settling), :late]),
+    calibration("c4", [:reads(20), :reads(26)]),
+    calibration("c5", [:reads(-13), :reads(-13)]),
     calibration("c6", [:lost(:interrupted)]),
   ]
 
@@ -107,8 +117,4 @@ pub fn zeroed_campaign() -> (Plan, Campaign) {
     Plan { ..plan_for(1, 6), zeroing: two_readings },
     Campaign { started_at: Moment.epoch(), elapsed: 9s, ending: :deadline, calibrations, trials },
   )
-}
-
-fn own_readings(counter: Str, readings_ps: [Int]) -> List<Outcome> {
-  readings_ps.map(ps => Outcome.usable(reading(counter, "REF", "REF", ps)))
 }

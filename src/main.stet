@@ -12,10 +12,9 @@ import json { Json }
 import sockets
 import system
 import tasks
-import ./bench { Bench, Contacts, Relays, StandIns, Tallies, Tally }
-import ./campaign { Campaign }
+import ./bench { Bench, run_on_stand_ins }
+import ./campaign
 import ./findings
-import ./instruments { Counters, Switches, Timebase }
 import ./json_report
 import ./plan { Plan }
 import ./text_report
@@ -51,15 +50,6 @@ fn read_inputs(options: Options) -> (Plan, Bench) {
   }
 
   (plan, bench)
-}
-
-fn run_on_stand_ins(plan: Plan, bench: Bench) -> Campaign {
-  timebase = Timebase.start()
-  with Contacts = Relays {}, Tallies = Tally {} {
-    with Switches, Counters = StandIns { bench, timebase, settle: plan.settle } {
-      campaign.run(plan, timebase)
-    }
-  }
 }
 
 fn report_error(exit_code: u8, message: Str) -> u8 {

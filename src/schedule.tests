@@ -1,6 +1,6 @@
 import sim
 import ./findings
-import ./helpers { plan_for, reading, repeats_needed, trial }
+import ./helpers { UpTo40Clocks, plan_for, reading, repeats_needed, trial }
 import ./measurement { Measurement, Outcome }
 
 data Played { assignment: Assignment, trial: Trial }
@@ -125,7 +125,6 @@ test "a fault that comes and goes, and so puts the blame on sound counters, take
 
 // What a counter does from round to round, over and over.
 type Cycle = List<Behavior> where it.size > 0
-type UpTo40Clocks = Int where 1 <= it <= 40
 type CounterCount = Int where 3 <= it <= 7
 
 test "whatever one counter does from round to round, three repeats check every working clock" (

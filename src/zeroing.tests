@@ -1,28 +1,6 @@
-import ./helpers { reading, two_readings }
-import ./measurement { Leg, Pair }
+import ./helpers { Attempt, calibration }
 
-type Attempt = reads(Int) | late | lost(Problem)
-
-fn calibrate(attempts: [Attempt], rules: Rules) -> Calibration {
-  leg = Leg { counter: "c1", pair: Pair { from: "REF", to: "REF" } }
-  var calibration = Calibration { counter: "c1" }
-  for attempt in attempts {
-    measurement = Measurement {
-      leg,
-      outcome: match attempt {
-        :reads(ps) => :usable(reading("c1", "REF", "REF", ps))
-        :late => :usable(reading("c1", "REF", "REF", 0, start: 1s + 1us))
-        :lost(problem) => :lost(problem)
-      },
-    }
-
-    calibration.record(measurement, Interval { start: 1s, end: 2s }, rules)
-  }
-
-  calibration
-}
-
-fn status_after(attempts: [Attempt]) -> Status { calibrate(attempts, two_readings).status }
+fn status_after(attempts: [Attempt]) -> Status { calibration("c1", attempts).status }
 
 test "a zero is the nearest picosecond to the mean, and a half goes to the even one" {
   sign = each(1, -1)
@@ -38,8 +16,8 @@ test "the largest readings are averaged and compared exactly" {
   expect zero_of([least, most]) == Zero { zero_ps: 0, spread_ps: 18_446_744_073_709_551_615 }
 
   widest = Rules { readings: 1, max_spread_ps: most, max_delay_ps: most }
-  expect calibrate([:reads(most)], widest).status is :passed(_)
-  expect calibrate([:reads(least)], widest).status is :failed(:delay_too_large(_))
+  expect calibration("c1", [:reads(most)], widest).status is :passed(_)
+  expect calibration("c1", [:reads(least)], widest).status is :failed(:delay_too_large(_))
 }
 
 test "both limits are inclusive, and the spread is judged first" {
@@ -66,5 +44,5 @@ test "an attempt that's cut off is neither a miss nor a reading" {
 }
 
 test "a late attempt keeps no reading" {
-  expect calibrate([:late], two_readings).attempts[0].outcome is :lost(:late)
+  expect calibration("c1", [:late]).attempts[0].outcome is :lost(:late)
 }
