@@ -125,13 +125,25 @@ test "a dead clock is unavailable, and the clock that shared its loop is still c
   expect campaign.has_true_offset(plan, "K2") and campaign.ending == :finished
 }
 
-test "a loop that a dead clock spoiled doesn't count as a try without the faulty counter" {
+test "a faulty counter doesn't cost a clock whose first loop a dead clock spoiled, among many dead" {
   plan = Plan { ..plan_for(14, 4), max_repeats: 3 }
   var bench = bench_for(plan, [("c1", CounterModel { fault: :bouncing_switch })])
 
-  // The dead clocks' repeats hold up K13's for so long that c1's suspicion is old at each one.
+  // K13 shares its first loop with K14.
   for n in [1, 2, 3, 4, 6, 7, 8, 9, 10, 14] { bench.clocks["K{n}"] = ClockModel { is_dead: true } }
-  expect run_on_stand_ins(plan, bench).has_true_offset(plan, "K13")
+  campaign = run_on_stand_ins(plan, bench)
+  expect campaign.trials.any(
+    trial => trial.measurements.map(each => each.leg.pair.to) == ["K13", "K14", "REF"]
+  )
+  expect campaign.has_true_offset(plan, "K13")
+}
+
+test "a switch that says it's disconnected costs only that reading" {
+  plan = plan_for(1, 2)
+  Switches.position.answer_next(:disconnected)
+  campaign = run_on_stand_ins(plan, bench_for(plan))
+  expect campaign.trials.map(trial => trial.readings().size) == [1, 2]
+  expect campaign.has_true_offset(plan, "K1")
 }
 
 test "a round isn't begun unless it can end before the deadline" {

@@ -123,6 +123,28 @@ test "a fault that comes and goes, and so puts the blame on sound counters, take
     == rounds(Plan { ..plan, max_repeats: 99 }, ["c1"], sound_rounds)
 }
 
+// K4's first loop is on sound counters, but K3 is dead. c3 reads true now and then, which clears
+// it, so K4's first two repeats both take it. Only its having been in each of those keeps it from
+// the third.
+test "a loop that a dead clock spoiled doesn't count as a try without the faulty counter" {
+  plan = Plan { ..plan_for(7, 4), max_repeats: 3 }
+  played = play(plan, (round, leg) => {
+    if ["K3", "K6"].any(dead => dead == leg.pair.from or dead == leg.pair.to) {
+      return :lost(:no_signal)
+    }
+
+    outcome_of(
+      if leg.counter == "c3" and round is not 2 | 5 | 9 | 13 { :biased } else { :sound },
+      leg,
+    )
+  })
+
+  tries = played.flat_map(loops => loops.filter(each => each.assignment.job.clocks.has("K4")))
+  expect tries.map(each => describe(each.assignment))
+    == ["K3 K4 on c4 c1 c2", "K4 on c3 c1", "K4 on c3 c4", "K4 on c4 c2"]
+  expect plan.verdict(tries[3].trial) is :good(_)
+}
+
 // What a counter does from round to round, over and over.
 type Cycle = List<Behavior> where it.size > 0
 type CounterCount = Int where 3 <= it <= 7
