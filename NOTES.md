@@ -31,10 +31,9 @@
 
 ## Other rules
 - The tolerance is inclusive, and is the same for a loop of two readings or three.
-- A cross-checked offset is the shorter route's, and not an average.
 - A first try only takes counters that are expected to fail if a repeat would have had them, or if the
-  round would otherwise be empty. If fewer clocks wait than that frees counters for, the repeats that
-  have waited longest still run.
+  round would otherwise be empty. Otherwise they stand idle, even while a clock waits. If the repeats have
+  more counters than the waiting clocks need, the repeats that have waited longest still run.
 - A loop that couldn't be judged is repeated too, each of its clocks alone against the reference.
 - A bad loop is repeated whole once, if the lab has twice as many counters as it used. Otherwise its
   clocks are repeated alone.
@@ -44,12 +43,9 @@
 - A clock isn't repeated on two counters that have failed it as a pair until it has tried every two
   that it may take. In its first three repeats that includes faulty ones. With only two counters, it
   has to use the same ones.
-- A counter is known to be faulty once a suspicion rests on it alone: it or its switch lost a reading,
-  it was late, or good loops have cleared the other counters of a bad loop. That only guides the
-  schedule, and isn't the same as being in doubt.
-- A counter stops being suspected when it's in a good loop. Until then a repeat counts every suspicion,
-  however old, and that includes being known to be faulty. A first try counts those of the last ten rounds.
-- With one counter nothing can be cross-checked, and a clock is only repeated if it has no reading.
+- A reading that's lost as "no signal" or "beyond the counter's range" only raises a suspicion if every
+  other leg of its loop had its reading.
+- With one counter, a clock is only repeated if it has no reading.
 - A round isn't begun unless its gate can close before the deadline, and it lasts until then even if
   every instrument fails at once.
 - A counter's `timeout_ms` is counted from the close of its gate.

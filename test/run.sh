@@ -22,6 +22,12 @@ expect_lines() {
   fi
 }
 
+# README.md's first run.
+expect_exit 0 "$PROGRAM" "$example/first-plan.json" "$example/first-bench.json"
+expect_lines 1 '^maser-1 +cross-checked +\+1200 ps .* round 2 by c4, .*, after 1 bad loop$'
+expect_lines 1 '^maser-2 +cross-checked +-830 ps .* round 2 by c6, .*, after 1 bad loop$'
+expect_lines 1 '^Round 1: BAD loop, which sums to \+400 ps$'
+
 expect_exit 1 "$PROGRAM" "$example/plan.json" "$example/bench.json"
 expect_lines 4 ' cross-checked '
 expect_lines 1 '^maser-2 +cross-checked +-8(2[5-9]|3[0-5]) ps'
