@@ -54,6 +54,7 @@ pub fn counters_of_loops(kind: LoopKind, trials: [Trial], plan: Plan) -> Set<Tex
 
   var counters = Set<Text>()
   for done, trial in trials {
+    // Both claims hold of the trials so far.
     invariant every counter: Text {
       counters.has(counter) == was_in_loop(kind, counter, trials[..done], plan)
     }

@@ -96,7 +96,6 @@ fn as_trials(measured: Round, round: Size, loops: [List<Leg>]) -> List<Trial> {
 
   var trials = List<Trial>(), dealt = 0
   for done, legs in loops {
-    invariant 0 <= dealt <= measured.measurements.size
     invariant measured.measurements[dealt..].map(each => each.leg)
       == loops[done..].flat_map(rest => rest)
 

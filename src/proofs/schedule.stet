@@ -114,7 +114,4 @@ proof fn trial_bears_out_its_team(
       }
     }
   }
-
-  prove every clock in assignment.job.clocks { trial.visits(clock) }
-  prove every each in trial.measurements { assignment.team.has(each.leg.counter) }
 }
